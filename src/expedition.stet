@@ -1,0 +1,137 @@
+// One try at a site. The site is private to this module until the try is over, so the rest of the
+// program learns about the soil only through the rover's wheels.
+import ./forecast { Forecast, Sample }
+import ./grid { Cell, Direction }
+import ./rover { Move, Quote, Refusal, Report, Rover }
+import ./site { Site, outcrop_count }
+import ./terrain { Terrain }
+
+pub type Outcome = won | stranded | abandoned
+
+pub type Expedition {
+  site: Site,
+  pub readonly battery: Size,
+  pub readonly rover: Rover,
+  // The first measurement of each look. Later ones would only repeat it.
+  pub readonly samples: List<Sample> = [],
+  // Whether the rover has stood on each outcrop.
+  pub readonly reached: [Bool; outcrop_count] = [false; outcrop_count],
+  is_abandoned: Bool = false,
+}
+  // No sample is ever wrong or out of date.
+  claim every sample in @samples {
+    sample.look == @site.terrain.look(sample.cell) and sample.slip == @site.soil.slip(sample.look)
+  }
+  claim @rover.charge <= @battery
+
+pub fn Expedition.new(site: Site, battery: Size) -> Expedition {
+  claim result.samples.is_empty() and result.rover.charge == battery
+  claim result.reached.all(is_reached => not is_reached)
+
+  Expedition { site, battery, rover: Rover.new(site.lander, battery) }
+}
+
+// Returns a new try at the same site, with nothing learned.
+pub fn Expedition.restarted(self) -> Expedition { Expedition.new(@site, @battery) }
+
+pub fn Expedition.terrain(self) -> read Terrain { @site.terrain }
+
+pub fn Expedition.lander(self) -> Cell { @site.lander }
+
+pub fn Expedition.outcrops(self) -> [Cell; outcrop_count] { @site.outcrops }
+
+pub fn Expedition.revealed_site(self) -> Site? {
+  claim (result is none) == (@outcome() is none)
+
+  if @outcome() is none { none } else { @site }
+}
+
+// Returns none while the expedition goes on.
+pub fn Expedition.outcome(self) -> Outcome? {
+  claim (result == some(:won)) == every i in 0..outcrop_count { @reached[i] }
+
+  if @reached.all(is_reached => is_reached) { return :won }
+  if @is_abandoned { return :abandoned }
+  if @can_travel() { none } else { :stranded }
+}
+
+// A wheel test doesn't count, since it leads nowhere.
+fn Expedition.can_travel(self) -> Bool {
+  @rover.can_attempt(@site.terrain, :back_out)
+    or Direction.all.any(direction => @rover.can_attempt(@site.terrain, :drive(direction)))
+}
+
+pub fn Expedition.quote(self, move: Move) -> Quote? { @rover.quote(@site.terrain, move) }
+
+// Returns none if the cell is unknown.
+pub fn Expedition.forecast(self, cell: Cell) -> Forecast? {
+  // Ground that the map calls measured never springs a surprise.
+  claim if result is some(known) and known.is_measured { known.slip == @site.slip(cell) }
+
+  forecast.predict(@samples, @site.terrain.look(cell))
+}
+
+pub fn Expedition.attempt(edit self, move: Move) -> Report {
+  // The ground stays as it is.
+  claim @site == old @site
+
+  // While the expedition goes on, any move that can be paid for is attempted at its stated price.
+  claim succeeds
+    == ((old self).outcome() is none
+      and (old self).quote(move) is some(quote)
+      and quote.price <= old @rover.charge)
+  claim if succeeds and (old self).quote(move) is some(quote) {
+    @rover.charge == old @rover.charge - quote.price
+  }
+
+  claim if fails { identical(self, old self) }
+
+  // The rover learns from the ground that it touched, learns nothing else and forgets nothing.
+  claim if succeeds {
+    result.slip == @site.slip(result.cell)
+      and (result.cell == @rover.cell or result.cell.steps_to(@rover.cell) == 1)
+  }
+
+  claim if succeeds {
+    any sample in @samples { sample.look == @site.terrain.look(result.cell) }
+  }
+
+  claim if succeeds {
+    @samples == old @samples
+      or @samples
+        == old @samples
+          + [Sample { cell: result.cell, look: @site.terrain.look(result.cell), slip: result.slip }]
+  }
+
+  // An outcrop is reached by standing on it, and in no other way.
+  claim if succeeds {
+    every i in 0..outcrop_count {
+      @reached[i] == ((old @reached)[i] or @site.outcrops[i] == @rover.cell)
+    }
+  }
+
+  if @outcome() is not none { fail Refusal.expedition_over }
+  report = @rover.attempt(@site, move)
+
+  look = @site.terrain.look(report.cell)
+  if not @samples.any(sample => sample.look == look) {
+    @samples.push(Sample { cell: report.cell, look, slip: report.slip })
+  }
+
+  for index, outcrop in @site.outcrops {
+    if outcrop == @rover.cell { @reached[index] = true }
+  }
+
+  report
+}
+
+pub fn Expedition.abandon(edit self) {
+  if @outcome() is none { @is_abandoned = true }
+}
+
+// Whatever is hidden, the same measurements of the same scenery give the same map.
+pub proof fn soil_is_not_consulted(a: Expedition, b: Expedition, cell: Cell) {
+  require identical(a.samples, b.samples), a.site.terrain == b.site.terrain
+
+  claim a.forecast(cell) == b.forecast(cell)
+}
