@@ -1,0 +1,58 @@
+// Makes an expedition from its number.
+import random { Rng }
+import ./expedition { Expedition }
+import ./grid { Cell, Direction }
+import ./route
+import ./site { Site, outcrop_count }
+import ./slip { footing }
+import ./soil { Soil }
+import ./terrain { Terrain }
+
+// `solution` is a way to win.
+pub data Mission { site: Site, battery: Size, solution: route.Route }
+
+// The lander and the outcrops are at least this many steps from one another.
+const spacing = 11
+
+// The same number always gives the same mission.
+pub fn generate(number: u64) -> Mission {
+  claim wins(result.site, result.battery, result.solution.steps)
+
+  var rng = random.new(number)
+  loop {
+    site = propose_site(edit rng) else continue
+    solution = route.cheapest(site) else continue
+    battery = battery_for(solution.price)
+    if not wins(site, battery, solution.steps) { panic("the route search broke a rule") }
+    return Mission { site, battery, solution }
+  }
+}
+
+// The margin is what the player has to learn with.
+fn battery_for(cheapest_price: Size) -> Size { (cheapest_price * 3 / 2 + 20).round_up(5) }
+
+// Returns none if there isn't enough firm ground for the lander and the outcrops.
+fn propose_site(edit rng: Rng) -> Site? {
+  terrain = Terrain.generate(edit rng)
+  soil = Soil.generate(edit rng)
+
+  var free = grid.all_cells().filter(cell => footing(soil.slip(terrain.look(cell))) is :firm)
+  var spots = List<Cell>()
+  for _ in 0..=outcrop_count {
+    spot = try rng.choice(free)
+    free.retain(cell => cell.steps_to(spot) >= spacing)
+    spots.push(spot)
+  }
+
+  Site { terrain, soil, lander: spots[0], outcrops: [spots[1], spots[2], spots[3]] }
+}
+
+// Plays the steps by the real rules.
+fn wins(site: Site, battery: Size, steps: [Direction]) -> Bool {
+  var trial = Expedition.new(site, battery)
+  for step in steps {
+    _ = trial.attempt(:drive(step)) catch _ { return false }
+  }
+
+  trial.outcome() == :won
+}
