@@ -14,6 +14,9 @@ pub data Mission { site: Site, battery: Size, solution: route.Route }
 // The lander and the outcrops are at least this many steps from one another.
 const spacing = 11
 
+// Where even the best way costs more than this, it's a maze, and learning the ground rarely pays.
+const max_route_price = 125
+
 // The same number always gives the same mission.
 pub fn generate(number: u64) -> Mission {
   claim wins(result.site, result.battery, result.solution.steps)
@@ -22,6 +25,7 @@ pub fn generate(number: u64) -> Mission {
   loop {
     site = propose_site(edit rng) else continue
     solution = route.cheapest(site) else continue
+    if solution.price > max_route_price { continue }
     battery = battery_for(solution.price)
     if not wins(site, battery, solution.steps) { panic("the route search broke a rule") }
     return Mission { site, battery, solution }
