@@ -1,0 +1,31 @@
+// Draws the map.
+import extra/tui { Frame, Style }
+import ./app { App }
+import ./grid { Cell, columns, rows }
+import ./tiles { Tile }
+
+// If the frame is too small for the whole map, this shows the part around the rover.
+pub fn draw(edit frame: Frame, app: App) {
+  focus = app.trip.rover.cell
+  left = first_shown(focus.column, frame.columns / tiles.width, columns)
+  top = first_shown(focus.row, frame.rows, rows)
+  for cell in grid.all_cells() {
+    frame.put((cell.column - left) * tiles.width, cell.row - top, "", Style {})
+    for run in tile(app, cell) { frame.append(run.text, run.style) }
+  }
+}
+
+// Returns the first of `count` columns or rows to show, when there's room for `room` of them.
+fn first_shown(focus: Size, room: Size, count: Size) -> Int {
+  claim if focus < count and room > 0 { result <= focus < result + room }
+  claim if room >= count { result == 0 }
+
+  max(min(focus - room / 2, count - room), 0)
+}
+
+fn tile(app: App, cell: Cell) -> Tile {
+  trip = app.trip
+  if cell == trip.rover.cell { return tiles.rover(trip.rover.depth > 0) }
+  if trip.outcrops().find(cell) is some(index) { return tiles.outcrop(index, trip.reached[index]) }
+  tiles.photo(trip.terrain().look(cell))
+}

@@ -1,0 +1,37 @@
+// Puts what happened into words.
+import ./app { App }
+import ./rover { Refusal, Report }
+import ./slip { Footing, footing }
+
+pub fn latest(app: App) -> Text {
+  match app.news {
+    :landed => "Reach the three outcrops before the battery runs out."
+    :moved(report) => of_move(report)
+    :reached_outcrop => "Outcrop reached!"
+    :refused(refusal) => of_refusal(refusal)
+  }
+}
+
+table verdict(ground: Footing) -> Str {
+  :firm => "firm"
+  :soft => "soft"
+  :trap => "a trap"
+}
+
+fn of_move(report: Report) -> Text {
+  action = match report.effect {
+    :rolled => "Drove on"
+    :spun => "The wheels spun and dug in"
+    :tested => "Tested with one wheel"
+    :backed_out => "Backed out"
+  }
+
+  "{action}, for {report.price} charge. Slip was {report.slip}%: {verdict(footing(report.slip))}."
+}
+
+table of_refusal(refusal: Refusal) -> Str {
+  :off_the_map       => "That's the edge of the map."
+  :no_tracks         => "There are no tracks to back out along."
+  :too_little_charge => "There isn't enough charge for that."
+  :expedition_over   => "The expedition is over."
+}

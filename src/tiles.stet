@@ -1,0 +1,86 @@
+// How one cell of the map is drawn.
+import extra/tui { Run, Style }
+import ./terrain { Color, Look, Ripple, Slope }
+
+// Every tile is this many columns wide.
+pub const width = 3
+
+pub type Tile = List<Run>
+
+table pigment(color: Color) -> (u8, u8, u8) {
+  :rust  => (226, 110, 64)
+  :tan   => (228, 192, 118)
+  :gray  => (132, 148, 164)
+  :white => (240, 236, 226)
+  :mauve => (198, 134, 216)
+}
+
+type Percent = Int where 0 <= it <= 100
+
+fn lit(color: (u8, u8, u8), light: Percent = 100) -> tui.Color {
+  :rgb(u8(color.0 * light / 100), u8(color.1 * light / 100), u8(color.2 * light / 100))
+}
+
+const ink = tui.Color.rgb(24, 20, 20)
+
+pub table ripple_glyph(ripple: Ripple) -> Str {
+  :smooth  => "-"
+  :grainy  => ":"
+  :rippled => "~"
+  :duned   => "≈"
+}
+
+// The first glyph is the ripple. The second is the slope, or on the flat the ripple again.
+fn texture(look: Look) -> Text {
+  ripple = ripple_glyph(look.ripple)
+  match look.slope {
+    :flat => "{ripple}{ripple}"
+    :tilted => "{ripple}/"
+    :steep => "{ripple}▲"
+  }
+}
+
+// The color's initial is faint, and is there for a terminal that has no colors.
+pub fn photo(look: Look) -> Tile {
+  paint = pigment(look.color)
+  [
+    Run { text: texture(look), style: Style { color: lit(paint, 35), background: lit(paint) } },
+    Run {
+      text: look.color.name.first_bytes(1),
+      style: Style { color: lit(paint, 94), background: lit(paint) },
+    },
+  ]
+}
+
+fn badge(text: Str, color: tui.Color, background: tui.Color) -> Tile {
+  [Run { text, style: Style { color, background, bold: true } }]
+}
+
+pub fn rover(is_sunk: Bool) -> Tile {
+  if is_sunk {
+    badge("_■_", :rgb(255, 255, 255), :rgb(220, 30, 30))
+  } else {
+    badge("o■o", :rgb(255, 255, 255), :rgb(20, 110, 255))
+  }
+}
+
+pub fn outcrop(index: Int, is_reached: Bool) -> Tile {
+  if is_reached {
+    badge("[✓]", :rgb(90, 235, 255), ink)
+  } else {
+    badge("[{index + 1}]", ink, :rgb(90, 235, 255))
+  }
+}
+
+test "no two looks have the same photo, even without color" {
+  var texts = Set<Text>()
+  for color in Color.all {
+    for ripple in Ripple.all {
+      for slope in Slope.all {
+        texts.add(photo(Look { color, ripple, slope }).map(run => run.text).join(""))
+      }
+    }
+  }
+
+  expect texts.size == 60 and texts.all(text => tui.display_width(text) == width)
+}
