@@ -8,10 +8,14 @@ import ./rover { Move, Refusal, Report }
 // The last thing that happened.
 pub type News = landed | moved(Report) | reached_outcrop | refused(Refusal)
 
+// What the map shows: the predictions, or the bare ground.
+pub type Layer = hazards | camera
+
 pub type App {
   pub readonly site_number: u64,
   pub readonly trip: Expedition,
   pub readonly news: News = :landed,
+  pub readonly layer: Layer = :hazards,
 }
 
 pub fn App.new(site_number: u64, take trip: Expedition) -> App { App { site_number, trip } }
@@ -19,6 +23,10 @@ pub fn App.new(site_number: u64, take trip: Expedition) -> App { App { site_numb
 pub fn App.at_site(site_number: u64) -> App {
   start = mission.generate(site_number)
   App.new(site_number, Expedition.new(start.site, start.battery))
+}
+
+pub fn App.switch_layer(edit self) {
+  @layer = if @layer is :camera { :hazards } else { :camera }
 }
 
 pub fn App.steer(edit self, direction: Direction) { @attempt(:drive(direction)) }

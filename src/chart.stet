@@ -1,6 +1,7 @@
 // Draws the map.
 import extra/tui { Frame, Style }
 import ./app { App }
+import ./forecast
 import ./grid { Cell, columns, rows }
 import ./tiles { Tile }
 
@@ -27,5 +28,10 @@ fn tile(app: App, cell: Cell) -> Tile {
   trip = app.trip
   if cell == trip.rover.cell { return tiles.rover(trip.rover.depth > 0) }
   if trip.outcrops().find(cell) is some(index) { return tiles.outcrop(index, trip.reached[index]) }
-  tiles.photo(trip.terrain().look(cell))
+
+  look = trip.terrain().look(cell)
+  match app.layer {
+    :camera => tiles.photo(look)
+    :hazards => tiles.rated(look, forecast.rating(trip.forecast(cell)), trip.rover.tracks.has(cell))
+  }
 }

@@ -1,6 +1,6 @@
 // Predicts slip from the rover's own measurements. This module is never given the soil.
 import ./grid { Cell }
-import ./slip { Slip }
+import ./slip { Footing, Slip, footing }
 import ./terrain { Look }
 
 // One measurement, and where it was made.
@@ -12,6 +12,14 @@ pub data Forecast {
   is_measured: Bool,
   // The samples that `slip` was worked out from.
   evidence: List<Sample>,
+}
+
+// What the map says about some ground.
+pub type Rating = unknown | estimated(Footing) | measured(Footing)
+
+pub fn rating(prediction: Forecast?) -> Rating {
+  known = prediction else return :unknown
+  if known.is_measured { :measured(footing(known.slip)) } else { :estimated(footing(known.slip)) }
 }
 
 // Returns none if the ground is unknown.

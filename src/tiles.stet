@@ -1,5 +1,7 @@
 // How one cell of the map is drawn.
 import extra/tui { Run, Style }
+import ./forecast { Rating }
+import ./slip { Footing }
 import ./terrain { Color, Look, Ripple, Slope }
 
 // Every tile is this many columns wide.
@@ -49,6 +51,50 @@ pub fn photo(look: Look) -> Tile {
       text: look.color.name.first_bytes(1),
       style: Style { color: lit(paint, 94), background: lit(paint) },
     },
+  ]
+}
+
+table footing_tint(footing: Footing) -> (u8, u8, u8) {
+  :firm => (10, 92, 54)
+  :soft => (132, 104, 0)
+  :trap => (150, 16, 32)
+}
+
+// An estimate is fainter than a measurement.
+pub fn tint(rating: Rating) -> tui.Color {
+  match rating {
+    :unknown => ink
+    :estimated(footing) => lit(footing_tint(footing), 58)
+    :measured(footing) => lit(footing_tint(footing))
+  }
+}
+
+// Says the same as the tint, without color.
+pub fn mark(rating: Rating) -> Str {
+  match rating {
+    :unknown => "?"
+    :estimated(:firm) | :measured(:firm) => " "
+    :estimated(:soft) | :measured(:soft) => "+"
+    :estimated(:trap) | :measured(:trap) => "!"
+  }
+}
+
+pub fn mark_style(rating: Rating) -> Style {
+  color = lit((255, 255, 255), if rating is :unknown { 32 } else { 90 })
+  Style { color, background: tint(rating) }
+}
+
+// The ground keeps its own color, over the tint.
+pub fn rated(look: Look, rating: Rating, has_tracks: Bool = false) -> Tile {
+  ground = Style {
+    color: lit(pigment(look.color)),
+    background: tint(rating),
+    underline: has_tracks,
+  }
+
+  [
+    Run { text: texture(look), style: ground },
+    Run { text: mark(rating), style: mark_style(rating) },
   ]
 }
 

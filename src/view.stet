@@ -4,6 +4,7 @@ import extra/tui { Run, Style }
 import ./app { App }
 import ./chart
 import ./grid { Direction }
+import ./legend
 import ./messages
 import ./tiles
 
@@ -40,17 +41,19 @@ fn handle_keys(edit app: App) {
     if ui.is_pressed(:char(letter(direction))) { app.steer(direction) }
   }
 
+  if ui.is_pressed(:char('v')) { app.switch_layer() }
   if ui.is_pressed(:char('q')) { ui.quit() }
 }
 
 fn draw(app: App, rows: Int) {
   ui.column(height: :fixed(2), () => ui.styled_text(header(app), wraps: false))
   ui.canvas(
-    height: :fixed((rows - 5).clamp(0, grid.rows)),
+    height: :fixed((rows - 7).clamp(0, grid.rows)),
     (edit frame) => chart.draw(edit frame, app),
   )
+  legend.draw()
   ui.column(height: :fixed(2), () => ui.text(messages.latest(app)))
-  ui.label("arrows drive  q quit")
+  ui.label("arrows drive  v view  q quit")
 }
 
 fn header(app: App) -> List<Run> {

@@ -1,11 +1,36 @@
 import ./fixtures { at }
 import ./player { Player }
+import ./tiles
 
 test "the screen starts with the charge, the rover, the ground and the outcrops" {
   var player = Player.on(["./^sT1"])
   screen = player.press()
   expect screen.contains("Charge 100") and screen.contains("site 7")
-  expect screen.contains("o■o-/r-▲r::t~~t[1]")
+  expect screen.contains("o■o-/?-▲?::?~~?[1]")
+}
+
+test "v switches to the camera, and back" {
+  var player = Player.on(["./^sT1"])
+  expect player.press("v").contains("o■o-/r-▲r::t~~t[1]")
+  expect player.press("v").contains("o■o-/?-▲?::?~~?[1]")
+}
+
+test "a move rates distant ground that resembles it, and leaves the rest unknown" {
+  var player = Player.on(["..s/^sT1"])
+  expect player.press("l").contains("-- o■o::?-/ -▲?::?~~?[1]")
+  expect player.press("l").contains("-- -- _■_-/ -▲?::+~~+[1]")
+  expect player.press("llll").contains("-- -- ::+-/ -▲ _■_~~![1]")
+}
+
+test "measured, estimated and unknown ground each have a tint of their own" {
+  var player = Player.on(["..", "./^"])
+  row = player.frame("l").runs()[3]
+  tints = ["--", "-/", "-▲"].map(
+    texture => row.first_where(run => run.text.starts_with(texture))?.style.background
+  )
+  expect tints[0] == tiles.tint(:measured(:firm)) and tints[1] == tiles.tint(:estimated(:firm))
+  expect tints[2] == tiles.tint(:unknown)
+  expect tints[0] != tints[1] and tints[1] != tints[2]
 }
 
 test "the arrows and h, j, k and l drive" {

@@ -1,0 +1,33 @@
+// The two lines under the map that say how to read it.
+import extra/term_ui as ui
+import extra/tui { Run, Style }
+import ./forecast { Rating }
+import ./slip { Footing }
+import ./terrain { Ripple }
+import ./tiles
+
+const faint = Style { dim: true }
+
+pub fn draw() {
+  var glyphs = List<Run>()
+  for ripple in Ripple.all {
+    glyphs.append(entry(tiles.ripple_glyph(ripple), ripple.name))
+  }
+
+  ui.styled_text(glyphs + entry("/", "tilted") + entry("▲", "steep"), wraps: false)
+
+  var tints: List<Run> = [Run { text: "measured ", style: faint }]
+  tints.append(Footing.all.map(footing => swatch(:measured(footing), footing.name)))
+  tints.push(Run { text: "  estimated ", style: faint })
+  tints.append(Footing.all.map(footing => swatch(:estimated(footing), footing.name)))
+  tints.push(Run { text: "  " })
+  ui.styled_text(tints + entry(tiles.mark(:unknown), "unknown"), wraps: false)
+}
+
+fn entry(glyph: Str, meaning: Str) -> List<Run> {
+  [Run { text: glyph }, Run { text: " {meaning}  ", style: faint }]
+}
+
+fn swatch(rating: Rating, name: Str) -> Run {
+  Run { text: " {name}{tiles.mark(rating)}", style: tiles.mark_style(rating) }
+}
