@@ -11,11 +11,15 @@ pub type News = landed | moved(Report) | reached_outcrop | refused(Refusal)
 // What the map shows: the predictions, or the bare ground.
 pub type Layer = hazards | camera
 
+// What a direction key does.
+pub type Mode = driving | testing
+
 pub type App {
   pub readonly site_number: u64,
   pub readonly trip: Expedition,
   pub readonly news: News = :landed,
   pub readonly layer: Layer = :hazards,
+  pub readonly mode: Mode = :driving,
 }
 
 pub fn App.new(site_number: u64, take trip: Expedition) -> App { App { site_number, trip } }
@@ -29,9 +33,21 @@ pub fn App.switch_layer(edit self) {
   @layer = if @layer is :camera { :hazards } else { :camera }
 }
 
-pub fn App.steer(edit self, direction: Direction) { @attempt(:drive(direction)) }
+pub fn App.begin_test(edit self) { @mode = :testing }
+
+pub fn App.cancel(edit self) { @mode = :driving }
+
+pub fn App.steer(edit self, direction: Direction) {
+  match @mode {
+    :driving => @attempt(:drive(direction))
+    :testing => @attempt(:test_wheel(direction))
+  }
+}
+
+pub fn App.back_out(edit self) { @attempt(:back_out) }
 
 fn App.attempt(edit self, move: Move) {
+  @mode = :driving
   reached_before = @trip.reached
   report = @trip.attempt(move) catch refusal {
     @news = :refused(refusal)

@@ -4,6 +4,10 @@ import ./rover { Refusal, Report }
 import ./slip { Footing, footing }
 
 pub fn latest(app: App) -> Text {
+  if app.mode is :testing {
+    return "Test which way? One wheel measures the ground, though a trap will pull it in a little."
+  }
+
   match app.news {
     :landed => "Reach the three outcrops before the battery runs out."
     :moved(report) => of_move(report)

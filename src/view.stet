@@ -6,6 +6,7 @@ import ./chart
 import ./grid { Direction }
 import ./legend
 import ./messages
+import ./sidebar
 import ./tiles
 
 const max_width = 80
@@ -41,19 +42,30 @@ fn handle_keys(edit app: App) {
     if ui.is_pressed(:char(letter(direction))) { app.steer(direction) }
   }
 
+  if ui.is_pressed(:char('t')) {
+    if app.mode is :testing { app.cancel() } else { app.begin_test() }
+  }
+
+  if ui.is_pressed(:escape) { app.cancel() }
+  if ui.is_pressed(:char('b')) { app.back_out() }
   if ui.is_pressed(:char('v')) { app.switch_layer() }
   if ui.is_pressed(:char('q')) { ui.quit() }
 }
 
 fn draw(app: App, rows: Int) {
   ui.column(height: :fixed(2), () => ui.styled_text(header(app), wraps: false))
-  ui.canvas(
-    height: :fixed((rows - 7).clamp(0, grid.rows)),
-    (edit frame) => chart.draw(edit frame, app),
-  )
+  ui.row(height: :fixed((rows - 7).clamp(0, grid.rows)), gap: 1, () => {
+    ui.canvas((edit frame) => chart.draw(edit frame, app))
+    ui.column(
+      width: :fixed(sidebar.width),
+      padding: (1, 0),
+      () => sidebar.moves(app.trip, app.mode is :testing),
+    )
+  })
+
   legend.draw()
   ui.column(height: :fixed(2), () => ui.text(messages.latest(app)))
-  ui.label("arrows drive  v view  q quit")
+  ui.label("arrows drive  t test  b back out  v view  q quit")
 }
 
 fn header(app: App) -> List<Run> {

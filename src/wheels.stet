@@ -14,7 +14,10 @@ pub fn drive_price(depth: Depth, onto: Slope) -> Int { 2 + 2 * depth + Int(onto)
 
 // Free wheels roll onto anything, which is how a trap catches them. Sunken ones need ground that's
 // firmer the deeper they are.
-pub fn spins(depth: Depth, onto: Slip) -> Bool { depth > 0 and onto >= 80 - 20 * depth }
+pub fn spins(depth: Depth, onto: Slip) -> Bool { depth > 0 and onto >= spin_limit(depth) }
+
+// The least slip that makes sunken wheels spin.
+pub fn spin_limit(depth: Depth) -> Int { 80 - 20 * depth }
 
 pub fn depth_after_drive(depth: Depth, onto: Slip) -> Depth {
   if spins(depth, onto) { return depth + 1 }

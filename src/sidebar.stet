@@ -1,0 +1,81 @@
+// The panel beside the map while the rover is driven, which states the price of every move.
+import extra/term_ui as ui
+import extra/tui { Run, Style }
+import ./expedition { Expedition }
+import ./forecast { Forecast }
+import ./grid { Direction }
+import ./rover { Move }
+import ./tiles
+import ./wheels
+
+pub const width = 25
+
+const faint = Style { dim: true }
+
+pub fn moves(trip: Expedition, is_testing: Bool) {
+  ui.label(
+    if is_testing { "TEST     COST      SLIP" } else { "DRIVE    COST      SLIP" },
+    style: faint,
+  )
+  for direction in Direction.all {
+    move: Move = if is_testing { :test_wheel(direction) } else { :drive(direction) }
+    move_row(trip, "{arrow(direction)} {direction.name}", move)
+  }
+
+  if is_testing {
+    ui.label("t cancel")
+  } else {
+    ui.label("t test     {"{wheels.test_price}".pad_start(2)}")
+  }
+
+  move_row(trip, "b back out", :back_out)
+  ui.label("")
+  wheel_rows(trip.rover.depth)
+}
+
+table arrow(direction: Direction) -> Str {
+  :north => "↑"
+  :south => "↓"
+  :west  => "←"
+  :east  => "→"
+}
+
+fn move_row(trip: Expedition, title: Str, move: Move) {
+  quote = trip.quote(move) else {
+    ui.label("{title.pad_end(10)}  -", style: faint)
+    return
+  }
+
+  prediction = trip.forecast(quote.cell)
+  var runs: List<Run> = [
+    Run {
+      text: "{title.pad_end(10)}{"{quote.price}".pad_start(3)} ",
+      style: Style { dim: quote.price > trip.rover.charge },
+    },
+  ]
+  if move is not :back_out {
+    runs.append(tiles.rated(trip.terrain().look(quote.cell), forecast.rating(prediction)))
+    runs.push(Run { text: slip_text(prediction).pad_start(6) })
+  }
+
+  ui.styled_text(runs, wraps: false)
+}
+
+// An estimate has a tilde.
+pub fn slip_text(prediction: Forecast?) -> Text {
+  known = prediction else return "?"
+  if known.is_measured { "{known.slip}%" } else { "~{known.slip}%" }
+}
+
+fn wheel_rows(depth: wheels.Depth) {
+  if depth == 0 {
+    ui.label("Wheels free", style: Style { color: :green })
+    ui.label("")
+    return
+  }
+
+  alarm = Style { color: if depth < 3 { :yellow } else { :red }, bold: true }
+  ui.label("Wheels sunk {depth} {"▼".repeat(depth)}", style: alarm)
+  limit = wheels.spin_limit(depth)
+  ui.label(if limit > 0 { "They'll spin at {limit}%+" } else { "They'll spin: back out" })
+}
