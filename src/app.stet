@@ -1,7 +1,7 @@
 // What the player is doing, apart from how it's drawn. It holds an Expedition and never a live
 // Site, so nothing on the screen can come from the hidden soil.
 import ./expedition { Expedition }
-import ./grid { Direction }
+import ./grid { Cell, Direction }
 import ./mission
 import ./rover { Move, Refusal, Report }
 
@@ -12,7 +12,7 @@ pub type News = landed | moved(Report) | reached_outcrop | refused(Refusal)
 pub type Layer = hazards | camera
 
 // What a direction key does.
-pub type Mode = driving | testing
+pub type Mode = driving | testing | inspecting(Cell)
 
 pub type App {
   pub readonly site_number: u64,
@@ -35,12 +35,15 @@ pub fn App.switch_layer(edit self) {
 
 pub fn App.begin_test(edit self) { @mode = :testing }
 
+pub fn App.inspect(edit self) { @mode = :inspecting(@trip.rover.cell) }
+
 pub fn App.cancel(edit self) { @mode = :driving }
 
 pub fn App.steer(edit self, direction: Direction) {
   match @mode {
     :driving => @attempt(:drive(direction))
     :testing => @attempt(:test_wheel(direction))
+    :inspecting(cursor) => @mode = :inspecting(cursor.toward(direction) else cursor)
   }
 }
 

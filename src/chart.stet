@@ -1,18 +1,27 @@
 // Draws the map.
 import extra/tui { Frame, Style }
 import ./app { App }
-import ./forecast
+import ./forecast { Sample }
 import ./grid { Cell, columns, rows }
 import ./tiles { Tile }
 
-// If the frame is too small for the whole map, this shows the part around the rover.
+// If the frame is too small for the whole map, this shows the part around the cursor or the rover.
 pub fn draw(edit frame: Frame, app: App) {
-  focus = app.trip.rover.cell
+  cursor = if app.mode is :inspecting(cell) { some(cell) } else { none }
+  evidence: List<Sample> = if cursor is some(cell) and app.trip.forecast(cell) is some(known) {
+    known.evidence
+  } else {
+    []
+  }
+
+  focus = cursor else app.trip.rover.cell
   left = first_shown(focus.column, frame.columns / tiles.width, columns)
   top = first_shown(focus.row, frame.rows, rows)
   for cell in grid.all_cells() {
     frame.put((cell.column - left) * tiles.width, cell.row - top, "", Style {})
-    for run in tile(app, cell) { frame.append(run.text, run.style) }
+    var shown = tile(app, cell, evidence)
+    if cursor == cell { shown = tiles.under_cursor(shown) }
+    for run in shown { frame.append(run.text, run.style) }
   }
 }
 
@@ -24,8 +33,12 @@ fn first_shown(focus: Size, room: Size, count: Size) -> Int {
   max(min(focus - room / 2, count - room), 0)
 }
 
-fn tile(app: App, cell: Cell) -> Tile {
+fn tile(app: App, cell: Cell, evidence: [Sample]) -> Tile {
   trip = app.trip
+  if evidence.find_where(sample => sample.cell == cell) is some(index) {
+    return tiles.sample(index)
+  }
+
   if cell == trip.rover.cell { return tiles.rover(trip.rover.depth > 0) }
   if trip.outcrops().find(cell) is some(index) { return tiles.outcrop(index, trip.reached[index]) }
 

@@ -24,10 +24,10 @@ pub fn draw() {
   ui.styled_text(tints + entry(tiles.mark(:unknown), "unknown"), wraps: false)
 }
 
-fn entry(glyph: Str, meaning: Str) -> List<Run> {
+pub fn entry(glyph: Str, meaning: Str) -> List<Run> {
   [Run { text: glyph }, Run { text: " {meaning}  ", style: faint }]
 }
 
 fn swatch(rating: Rating, name: Str) -> Run {
-  Run { text: " {name}{tiles.mark(rating)}", style: tiles.mark_style(rating) }
+  Run { text: " {name}{tiles.mark(rating)}", style: tiles.caption_style(rating) }
 }

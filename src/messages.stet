@@ -8,6 +8,10 @@ pub fn latest(app: App) -> Text {
     return "Test which way? One wheel measures the ground, though a trap will pull it in a little."
   }
 
+  if app.mode is :inspecting(_) {
+    return "Looking is free. Letters mark where the samples behind a prediction were taken."
+  }
+
   match app.news {
     :landed => "Reach the three outcrops before the battery runs out."
     :moved(report) => of_move(report)

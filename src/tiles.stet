@@ -79,9 +79,14 @@ pub fn mark(rating: Rating) -> Str {
   }
 }
 
-pub fn mark_style(rating: Rating) -> Style {
-  color = lit((255, 255, 255), if rating is :unknown { 32 } else { 90 })
-  Style { color, background: tint(rating) }
+pub fn caption_style(rating: Rating) -> Style {
+  Style { color: :rgb(235, 235, 235), background: tint(rating) }
+}
+
+// Most of the map starts unknown, so that mark is faint.
+fn mark_style(rating: Rating) -> Style {
+  style = caption_style(rating)
+  if rating is :unknown { Style { ..style, color: :rgb(82, 82, 82) } } else { style }
 }
 
 // The ground keeps its own color, over the tint.
@@ -116,6 +121,21 @@ pub fn outcrop(index: Int, is_reached: Bool) -> Tile {
   } else {
     badge("[{index + 1}]", ink, :rgb(90, 235, 255))
   }
+}
+
+// An expedition keeps one sample of each look, and a look has at most eight like it.
+const sample_letters = "ABCDEFGH"
+
+pub fn sample(index: Size) -> Tile {
+  letter = sample_letters.slice(index, index + 1) else panic("a look has only eight like it")
+  badge("({letter})", ink, :rgb(255, 225, 60))
+}
+
+pub fn under_cursor(tile: Tile) -> Tile {
+  tile.map(run => Run {
+    text: run.text,
+    style: Style { color: :rgb(255, 255, 255), background: ink, reverse: true, bold: true },
+  })
 }
 
 test "no two looks have the same photo, even without color" {

@@ -4,6 +4,7 @@ import extra/tui { Run, Style }
 import ./app { App }
 import ./chart
 import ./grid { Direction }
+import ./inspector
 import ./legend
 import ./messages
 import ./sidebar
@@ -42,12 +43,20 @@ fn handle_keys(edit app: App) {
     if ui.is_pressed(:char(letter(direction))) { app.steer(direction) }
   }
 
-  if ui.is_pressed(:char('t')) {
-    if app.mode is :testing { app.cancel() } else { app.begin_test() }
+  match app.mode {
+    :driving => {
+      if ui.is_pressed(:char('t')) { app.begin_test() }
+      if ui.is_pressed(:char('b')) { app.back_out() }
+      if ui.is_pressed(:char('i')) { app.inspect() }
+    }
+    :testing => {
+      if ui.is_pressed(:char('t')) { app.cancel() }
+      if ui.is_pressed(:char('b')) { app.back_out() }
+    }
+    :inspecting(_) => if ui.is_pressed(:char('i')) { app.cancel() }
   }
 
   if ui.is_pressed(:escape) { app.cancel() }
-  if ui.is_pressed(:char('b')) { app.back_out() }
   if ui.is_pressed(:char('v')) { app.switch_layer() }
   if ui.is_pressed(:char('q')) { ui.quit() }
 }
@@ -56,16 +65,36 @@ fn draw(app: App, rows: Int) {
   ui.column(height: :fixed(2), () => ui.styled_text(header(app), wraps: false))
   ui.row(height: :fixed((rows - 7).clamp(0, grid.rows)), gap: 1, () => {
     ui.canvas((edit frame) => chart.draw(edit frame, app))
-    ui.column(
-      width: :fixed(sidebar.width),
-      padding: (1, 0),
-      () => sidebar.moves(app.trip, app.mode is :testing),
-    )
+    ui.column(width: :fixed(sidebar.width), padding: (1, 0), () => side_panel(app))
   })
 
   legend.draw()
   ui.column(height: :fixed(2), () => ui.text(messages.latest(app)))
-  ui.label("arrows drive  t test  b back out  v view  q quit")
+  ui.styled_text(key_line(app), wraps: false)
+}
+
+fn side_panel(app: App) {
+  if app.mode is :inspecting(cursor) {
+    inspector.draw(app.trip, cursor)
+  } else {
+    sidebar.moves(app.trip, app.mode is :testing)
+  }
+}
+
+fn key_line(app: App) -> List<Run> {
+  keys: List<(Str, Str)> = match app.mode {
+    :driving => [
+      ("←↑↓→", "drive"),
+      ("t", "test"),
+      ("b", "back out"),
+      ("i", "inspect"),
+      ("v", "view"),
+    ]
+    :testing => [("←↑↓→", "test"), ("t", "cancel")]
+    :inspecting(_) => [("←↑↓→", "look"), ("i", "done"), ("v", "view")]
+  }
+
+  (keys + [("q", "quit")]).flat_map(((key, action)) => legend.entry(key, action))
 }
 
 fn header(app: App) -> List<Run> {
