@@ -1,12 +1,13 @@
 // What the player is doing, apart from how it's drawn. It holds an Expedition and never a live
 // Site, so nothing on the screen can come from the hidden soil.
 import ./expedition { Expedition }
+import ./forecast { Forecast }
 import ./grid { Cell, Direction }
 import ./mission
 import ./rover { Move, Refusal, Report }
 
-// The last thing that happened.
-pub type News = landed | moved(Report) | reached_outcrop | refused(Refusal)
+// The last thing that happened. A move comes with what the map had said before it.
+pub type News = landed | moved(Report, Forecast?) | reached_outcrop | refused(Refusal)
 
 // What the map shows: the predictions, or the bare ground.
 pub type Layer = hazards | camera
@@ -51,11 +52,12 @@ pub fn App.back_out(edit self) { @attempt(:back_out) }
 
 fn App.attempt(edit self, move: Move) {
   @mode = :driving
+  expected = if @trip.quote(move) is some(quote) { @trip.forecast(quote.cell) } else { none }
   reached_before = @trip.reached
   report = @trip.attempt(move) catch refusal {
     @news = :refused(refusal)
     return
   }
 
-  @news = if @trip.reached == reached_before { :moved(report) } else { :reached_outcrop }
+  @news = if @trip.reached == reached_before { :moved(report, expected) } else { :reached_outcrop }
 }

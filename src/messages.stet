@@ -1,7 +1,8 @@
 // Puts what happened into words.
 import ./app { App }
+import ./forecast { Forecast }
 import ./rover { Refusal, Report }
-import ./slip { Footing, footing }
+import ./slip { Footing, Slip, footing }
 
 pub fn latest(app: App) -> Text {
   if app.mode is :testing {
@@ -14,7 +15,7 @@ pub fn latest(app: App) -> Text {
 
   match app.news {
     :landed => "Reach the three outcrops before the battery runs out."
-    :moved(report) => of_move(report)
+    :moved(report, expected) => of_move(report) + hindsight(report.slip, expected)
     :reached_outcrop => "Outcrop reached!"
     :refused(refusal) => of_refusal(refusal)
   }
@@ -35,6 +36,14 @@ fn of_move(report: Report) -> Text {
   }
 
   "{action}, for {report.price} charge. Slip was {report.slip}%: {verdict(footing(report.slip))}."
+}
+
+// Says how the map had done, unless it had already measured this ground.
+fn hindsight(slip: Slip, expected: Forecast?) -> Text {
+  guess = expected else return "\nThat was unknown ground. The map has learned from it."
+  if guess.is_measured { return "" }
+  if footing(guess.slip) == footing(slip) { return "\nThe map had estimated {guess.slip}%." }
+  "\nSurprise! The map had estimated {guess.slip}%, and has changed its mind."
 }
 
 table of_refusal(refusal: Refusal) -> Str {

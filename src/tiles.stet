@@ -12,7 +12,7 @@ pub type Tile = List<Run>
 table pigment(color: Color) -> (u8, u8, u8) {
   :rust  => (226, 110, 64)
   :tan   => (228, 192, 118)
-  :gray  => (132, 148, 164)
+  :gray  => (144, 162, 186)
   :white => (240, 236, 226)
   :mauve => (198, 134, 216)
 }
@@ -84,9 +84,13 @@ pub fn caption_style(rating: Rating) -> Style {
 }
 
 // Most of the map starts unknown, so that mark is faint.
-fn mark_style(rating: Rating) -> Style {
+pub fn mark_style(rating: Rating) -> Style {
   style = caption_style(rating)
   if rating is :unknown { Style { ..style, color: :rgb(82, 82, 82) } } else { style }
+}
+
+pub fn color_name(color: Color) -> Run {
+  Run { text: color.name.pad_end(6), style: Style { color: lit(pigment(color)), background: ink } }
 }
 
 // The ground keeps its own color, over the tint.

@@ -7,6 +7,7 @@ import ./grid { Direction }
 import ./inspector
 import ./legend
 import ./messages
+import ./notebook
 import ./sidebar
 import ./tiles
 
@@ -78,6 +79,7 @@ fn side_panel(app: App) {
     inspector.draw(app.trip, cursor)
   } else {
     sidebar.moves(app.trip, app.mode is :testing)
+    notebook.draw(app.trip.samples)
   }
 }
 
