@@ -1,8 +1,9 @@
 // Draws the map.
 import extra/tui { Frame, Style }
 import ./app { App }
-import ./forecast { Sample }
+import ./forecast { Rating, Sample }
 import ./grid { Cell, columns, rows }
+import ./slip { footing }
 import ./tiles { Tile }
 
 // If the frame is too small for the whole map, this shows the part around the cursor or the rover.
@@ -14,12 +15,18 @@ pub fn draw(edit frame: Frame, app: App) {
     []
   }
 
+  par: List<Cell> = if app.debrief?.par is some(route) {
+    route.cells(app.trip.lander())
+  } else {
+    []
+  }
+
   focus = cursor else app.trip.rover.cell
   left = first_shown(focus.column, frame.columns / tiles.width, columns)
   top = first_shown(focus.row, frame.rows, rows)
   for cell in grid.all_cells() {
     frame.put((cell.column - left) * tiles.width, cell.row - top, "", Style {})
-    var shown = tile(app, cell, evidence)
+    var shown = tile(app, cell, evidence, par)
     if cursor == cell { shown = tiles.under_cursor(shown) }
     for run in shown { frame.append(run.text, run.style) }
   }
@@ -33,7 +40,7 @@ fn first_shown(focus: Size, room: Size, count: Size) -> Int {
   max(min(focus - room / 2, count - room), 0)
 }
 
-fn tile(app: App, cell: Cell, evidence: [Sample]) -> Tile {
+fn tile(app: App, cell: Cell, evidence: [Sample], par: [Cell]) -> Tile {
   trip = app.trip
   if evidence.find_where(sample => sample.cell == cell) is some(index) {
     return tiles.sample(index)
@@ -43,8 +50,13 @@ fn tile(app: App, cell: Cell, evidence: [Sample]) -> Tile {
   if trip.outcrops().find(cell) is some(index) { return tiles.outcrop(index, trip.reached[index]) }
 
   look = trip.terrain().look(cell)
-  match app.layer {
-    :camera => tiles.photo(look)
-    :hazards => tiles.rated(look, forecast.rating(trip.forecast(cell)), trip.rover.tracks.has(cell))
+  has_tracks = trip.rover.tracks.has(cell)
+  if app.layer is :camera { return tiles.photo(look) }
+  if app.layer is :truth and app.debrief is some(review) {
+    rating = Rating.measured(footing(review.site.slip(cell)))
+    if par.has(cell) { return tiles.on_route(look, rating, has_tracks) }
+    return tiles.rated(look, rating, has_tracks)
   }
+
+  tiles.rated(look, forecast.rating(trip.forecast(cell)), has_tracks)
 }

@@ -17,6 +17,10 @@ pub fn draw(trip: Expedition, cell: Cell) {
   ui.label("INSPECT", style: faint)
   ui.styled_text(tiles.photo(look) + [Run { text: " {look.color}" }], wraps: false)
   ui.label("    {shape(look)}")
+  if trip.revealed_site() is some(site) {
+    ui.label("In truth {site.slip(cell)}% {footing(site.slip(cell))}", style: Style { bold: true })
+  }
+
   ui.label("")
 
   rating = forecast.rating(prediction)

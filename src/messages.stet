@@ -1,5 +1,6 @@
 // Puts what happened into words.
 import ./app { App }
+import ./expedition { Outcome }
 import ./forecast { Forecast }
 import ./rover { Refusal, Report }
 import ./slip { Footing, Slip, footing }
@@ -13,12 +14,31 @@ pub fn latest(app: App) -> Text {
     return "Looking is free. Letters mark where the samples behind a prediction were taken."
   }
 
+  if app.mode is :giving_up { return "Give up, and see what the ground really was?" }
+  if app.debrief is some(review) { return last_words(app, review.outcome) }
   match app.news {
     :landed => "Reach the three outcrops before the battery runs out."
     :moved(report, expected) => of_move(report) + hindsight(report.slip, expected)
     :reached_outcrop => "Outcrop reached!"
     :refused(refusal) => of_refusal(refusal)
   }
+}
+
+fn last_words(app: App, outcome: Outcome) -> Text {
+  ending = match outcome {
+    :won => "All three outcrops reached, with {app.trip.rover.charge} charge to spare!"
+    :stranded if app.news is :moved(report, _) => "{of_move(report)} Out of charge."
+    :stranded => "There isn't enough charge left to move."
+    :abandoned => "The expedition was called off."
+  }
+
+  caption = match app.layer {
+    :truth => "This is the ground as it really was. Your tracks are underlined."
+    :hazards => "This is the ground as the rover knew it."
+    :camera => "This is the ground as the camera saw it."
+  }
+
+  "{ending}\n{caption}"
 }
 
 table verdict(ground: Footing) -> Str {

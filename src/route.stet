@@ -6,6 +6,16 @@ import ./wheels
 
 pub data Route { steps: List<Direction>, price: Size }
 
+// Returns the cells that the route enters.
+pub fn Route.cells(self, start: Cell) -> List<Cell> {
+  var cells = List<Cell>()
+  for step in @steps {
+    cells.push((cells.last() else start).toward(step) else panic("a route leaves the map"))
+  }
+
+  cells
+}
+
 // Wheels only get deeper than this by spinning or testing, which a driver who knows never does.
 const depth_count = 4
 const outcrop_sets = 1 << outcrop_count

@@ -107,6 +107,13 @@ pub fn rated(look: Look, rating: Rating, has_tracks: Bool = false) -> Tile {
   ]
 }
 
+pub const route_mark = "•"
+
+pub fn on_route(look: Look, rating: Rating, has_tracks: Bool) -> Tile {
+  rated(look, rating, has_tracks).first_items(1)
+    + badge(route_mark, :rgb(90, 235, 255), tint(rating))
+}
+
 fn badge(text: Str, color: tui.Color, background: tui.Color) -> Tile {
   [Run { text, style: Style { color, background, bold: true } }]
 }

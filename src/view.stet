@@ -3,6 +3,8 @@ import extra/term_ui as ui
 import extra/tui { Run, Style }
 import ./app { App }
 import ./chart
+import ./debrief
+import ./forecast
 import ./grid { Direction }
 import ./inspector
 import ./legend
@@ -39,27 +41,44 @@ table letter(direction: Direction) -> Char {
 }
 
 fn handle_keys(edit app: App) {
-  for direction in Direction.all {
-    if ui.is_pressed(arrow(direction)) { app.steer(direction) }
-    if ui.is_pressed(:char(letter(direction))) { app.steer(direction) }
-  }
-
   match app.mode {
+    :driving if app.debrief is not none => {
+      if ui.is_pressed(:char('r')) { app.retry() }
+      if ui.is_pressed(:char('n')) { app.next_site() }
+      if ui.is_pressed(:char('i')) { app.inspect() }
+    }
     :driving => {
+      handle_directions(edit app)
       if ui.is_pressed(:char('t')) { app.begin_test() }
       if ui.is_pressed(:char('b')) { app.back_out() }
       if ui.is_pressed(:char('i')) { app.inspect() }
+      if ui.is_pressed(:char('a')) { app.offer_to_give_up() }
     }
     :testing => {
+      handle_directions(edit app)
       if ui.is_pressed(:char('t')) { app.cancel() }
       if ui.is_pressed(:char('b')) { app.back_out() }
     }
-    :inspecting(_) => if ui.is_pressed(:char('i')) { app.cancel() }
+    :inspecting(_) => {
+      handle_directions(edit app)
+      if ui.is_pressed(:char('i')) { app.cancel() }
+    }
+    :giving_up => {
+      if ui.is_pressed(:char('y')) { app.give_up() }
+      if ui.is_pressed(:char('n')) { app.cancel() }
+    }
   }
 
   if ui.is_pressed(:escape) { app.cancel() }
   if ui.is_pressed(:char('v')) { app.switch_layer() }
   if ui.is_pressed(:char('q')) { ui.quit() }
+}
+
+fn handle_directions(edit app: App) {
+  for direction in Direction.all {
+    if ui.is_pressed(arrow(direction)) { app.steer(direction) }
+    if ui.is_pressed(:char(letter(direction))) { app.steer(direction) }
+  }
 }
 
 fn draw(app: App, rows: Int) {
@@ -77,21 +96,31 @@ fn draw(app: App, rows: Int) {
 fn side_panel(app: App) {
   if app.mode is :inspecting(cursor) {
     inspector.draw(app.trip, cursor)
+  } else if app.debrief is some(review) {
+    debrief.draw(app.trip, review)
   } else {
     sidebar.moves(app.trip, app.mode is :testing)
-    notebook.draw(app.trip.samples)
+    notebook.draw("KNOWN", look => forecast.rating(forecast.predict(app.trip.samples, look)))
   }
 }
 
 fn key_line(app: App) -> List<Run> {
   keys: List<(Str, Str)> = match app.mode {
+    :driving if app.debrief is not none => [
+      ("r", "retry"),
+      ("n", "next site"),
+      ("i", "inspect"),
+      ("v", "view"),
+    ]
     :driving => [
       ("←↑↓→", "drive"),
       ("t", "test"),
       ("b", "back out"),
       ("i", "inspect"),
       ("v", "view"),
+      ("a", "give up"),
     ]
+    :giving_up => [("y", "yes"), ("n", "no")]
     :testing => [("←↑↓→", "test"), ("t", "cancel")]
     :inspecting(_) => [("←↑↓→", "look"), ("i", "done"), ("v", "view")]
   }

@@ -1,0 +1,67 @@
+import ./app { App }
+import ./grid { Direction }
+import ./mission
+import ./player { Player }
+
+test "reaching all three outcrops wins, and reveals the ground" {
+  var player = Player.on([".123", "sT"])
+  expect not player.press("ll").contains("was sand")
+  screen = player.press("l")
+  expect screen.contains("MISSION COMPLETE") and screen.contains("Charge used          6")
+  expect screen.contains("tan    was sand") and screen.contains("::+~~!")
+}
+
+test "running out of charge strands the rover, and then nothing moves it" {
+  var player = Player.on([".TT"], 9)
+  screen = player.press("l")
+  expect screen.contains("STRANDED") and screen.contains("Slip was 60%")
+  expect player.press("hbtl") == screen
+}
+
+test "giving up asks first, and then shows the route that sets par" {
+  var player = Player.on(["...1", "TTT2", "TTT3"])
+  expect player.press("a").contains("Give up")
+  expect not player.press("ln").contains("Give up") and player.app.trip.rover.charge == 100
+  screen = player.press("ay")
+  expect screen.contains("ABANDONED") and screen.contains("Par, by route •     10")
+  expect screen.contains("o■o--•--•[1]")
+}
+
+test "afterward, v also shows the map as the rover knew it, and i compares it with the truth" {
+  var player = Player.on([".sT"])
+  expect player.press("tlay").contains("o■o::+~~!")
+  expect player.press("v").contains("o■o::+~~+")
+  expect player.press("v").contains("o■o::t~~t")
+  screen = player.press("vill")
+  expect screen.contains("Estimated ~32% soft") and screen.contains("In truth 60% trap")
+}
+
+test "r and n wait for the end, and then start the same site afresh or the next one" {
+  var player = Player.on([".sT"])
+  start = player.press()
+  expect player.press("lrn").contains("Charge  98")
+  expect player.press("ayr") == start
+  expect player.press("ayn").contains("site 8")
+  expect player.app.trip.terrain() == mission.generate(8).site.terrain
+}
+
+test "the last site is followed by the first" {
+  var player = Player.new(App.at_site(u64.max_value()))
+  _ = player.press("ayn")
+  expect player.app.site_number == 0
+}
+
+table key_for(direction: Direction) -> Str {
+  :north => "k"
+  :south => "j"
+  :west  => "h"
+  :east  => "l"
+}
+
+test "a real site is won at par by typing its solution" {
+  solution = mission.generate(1).solution
+  var player = Player.new(App.at_site(1))
+  screen = player.press(solution.steps.map(step => key_for(step)).join(""))
+  expect screen.contains("MISSION COMPLETE")
+  expect screen.contains("Charge used        107") and screen.contains("Par, by route •    107")
+}
