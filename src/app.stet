@@ -15,7 +15,7 @@ pub type News = landed | moved(Report, Forecast?) | reached_outcrop | refused(Re
 pub type Layer = hazards | camera | truth
 
 // What a direction key does.
-pub type Mode = driving | testing | inspecting(Cell) | giving_up
+pub type Mode = driving | testing | inspecting(Cell) | giving_up | reading_help
 
 // What the player may know once the expedition is over.
 pub data Debrief { outcome: Outcome, site: Site, par: Route? }
@@ -50,6 +50,8 @@ pub fn App.begin_test(edit self) { @mode = :testing }
 
 pub fn App.inspect(edit self) { @mode = :inspecting(@trip.rover.cell) }
 
+pub fn App.show_help(edit self) { @mode = :reading_help }
+
 pub fn App.offer_to_give_up(edit self) { @mode = :giving_up }
 
 pub fn App.give_up(edit self) {
@@ -70,7 +72,7 @@ pub fn App.steer(edit self, direction: Direction) {
     :driving => @attempt(:drive(direction))
     :testing => @attempt(:test_wheel(direction))
     :inspecting(cursor) => @mode = :inspecting(cursor.toward(direction) else cursor)
-    :giving_up => {}
+    :giving_up | :reading_help => {}
   }
 }
 

@@ -17,7 +17,7 @@ pub fn latest(app: App) -> Text {
   if app.mode is :giving_up { return "Give up, and see what the ground really was?" }
   if app.debrief is some(review) { return last_words(app, review.outcome) }
   match app.news {
-    :landed => "Reach the three outcrops before the battery runs out."
+    :landed => "Reach the three outcrops before the battery runs out.\nAll ground is unknown until the wheels touch some. Press ? for how to play."
     :moved(report, expected) => of_move(report) + hindsight(report.slip, expected)
     :reached_outcrop => "Outcrop reached!"
     :refused(refusal) => of_refusal(refusal)

@@ -6,6 +6,7 @@ import ./chart
 import ./debrief
 import ./forecast
 import ./grid { Direction }
+import ./help
 import ./inspector
 import ./legend
 import ./messages
@@ -24,6 +25,14 @@ pub fn show(edit app: App) {
     ui.column(width: :fixed(min(columns, max_width)), () => draw(app, rows))
     ui.spacer()
   }))
+
+  if app.mode is :reading_help {
+    ui.dialog("help", "How to play", width: :at_most(max_width), () => {
+      help.draw()
+      if ui.is_pressed(:char('?')) or ui.is_pressed(:escape) { app.cancel() }
+      if ui.is_pressed(:char('q')) { ui.quit() }
+    })
+  }
 }
 
 table arrow(direction: Direction) -> tui.Key {
@@ -67,8 +76,10 @@ fn handle_keys(edit app: App) {
       if ui.is_pressed(:char('y')) { app.give_up() }
       if ui.is_pressed(:char('n')) { app.cancel() }
     }
+    :reading_help => return
   }
 
+  if ui.is_pressed(:char('?')) { app.show_help() }
   if ui.is_pressed(:escape) { app.cancel() }
   if ui.is_pressed(:char('v')) { app.switch_layer() }
   if ui.is_pressed(:char('q')) { ui.quit() }
@@ -121,11 +132,12 @@ fn key_line(app: App) -> List<Run> {
       ("a", "give up"),
     ]
     :giving_up => [("y", "yes"), ("n", "no")]
+    :reading_help => []
     :testing => [("←↑↓→", "test"), ("t", "cancel")]
     :inspecting(_) => [("←↑↓→", "look"), ("i", "done"), ("v", "view")]
   }
 
-  (keys + [("q", "quit")]).flat_map(((key, action)) => legend.entry(key, action))
+  (keys + [("?", "help"), ("q", "quit")]).flat_map(((key, action)) => legend.entry(key, action))
 }
 
 fn header(app: App) -> List<Run> {

@@ -99,3 +99,17 @@ test "nothing on the screen gives away ground that the rover hasn't touched" (ke
     expect twin.frame(key.name).runs() == frame.runs()
   }
 }
+
+test "any keys at any size keep the game in order" (choices: List<u8>, columns: u8, rows: u8) {
+  var player = Player.on([".s1T", "T2.s", "3TT/"], 30)
+  player.session.resize((columns % 100, rows % 30))
+  _ = player.frame()
+  for choice in choices.first_items(20) {
+    events = player.session.active_events()
+    player.session.send_event(events[choice % events.size])
+    _ = player.frame()
+    if player.session.has_quit() { break }
+    expect (player.app.debrief is none) == (player.app.trip.outcome() is none)
+    expect player.app.layer is not :truth or player.app.debrief is not none
+  }
+}

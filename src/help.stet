@@ -1,0 +1,37 @@
+// The page that says how to play.
+import extra/term_ui as ui
+import extra/tui { Run, Style }
+import ./slip { soft_from, trap_from }
+import ./wheels
+
+pub fn draw() {
+  ui.text(
+    "Drive onto all three outcrops before the charge runs out. Nobody knows how firm this ground is, so trust the wheels."
+  )
+  ui.label("")
+  topic(
+    "The map",
+    "Ground with the same color, ripple and slope always slips the same. Each measurement also gives an estimate for ground of that color within one step of ripple and slope. Estimates can be wrong.",
+  )
+  topic(
+    "Sinking",
+    "Slip under {soft_from}% is firm, and frees the wheels. Soft ground sinks them by 1, and from {trap_from}% a trap sinks them by 3. Sunken wheels cost more to drive, and may spin, which only digs them deeper.",
+  )
+  topic("← ↑ ↓ →", "Drive (or h, k, j and l). The cost is always the one shown.")
+  topic(
+    "t, ← ↑ ↓ →",
+    "Test with one wheel, for {wheels.test_price}. A trap sinks the rover by just 1.",
+  )
+  topic("b", "Back out, one step along your tracks. It always frees you.")
+  topic("i", "Inspect any cell, and see the samples behind its prediction.")
+  topic("v", "Switch between the hazard map and the camera.")
+  ui.label("")
+  ui.label("Press ? or Esc to go back.", style: Style { dim: true })
+}
+
+fn topic(title: Str, body: Str) {
+  ui.row(() => {
+    ui.label(title, style: Style { bold: true, color: :cyan }, width: :fixed(12))
+    ui.text(body, width: :fill)
+  })
+}

@@ -1,0 +1,17 @@
+import ./player { Player }
+
+test "the whole of the help fits, and no key drives while it's open" {
+  var player = Player.on(["."])
+  expect player.press().contains("? help")
+  screen = player.press("?lb")
+  expect screen.contains("How to play") and screen.contains("Press ? or Esc to go back.")
+  expect player.app.trip.rover.charge == 100
+  player.session.send_event(:key(each(tui.Key.escape, :char('?')), :plain))
+  expect player.press("l").contains("Drove on")
+}
+
+test "q quits from the help too" {
+  var player = Player.on(["."])
+  _ = player.press("?q")
+  expect player.session.has_quit()
+}
