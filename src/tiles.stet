@@ -10,11 +10,11 @@ pub const width = 3
 pub type Tile = List<Run>
 
 table pigment(color: Color) -> (u8, u8, u8) {
-  :rust  => (226, 110, 64)
+  :rust  => (246, 126, 78)
   :tan   => (228, 192, 118)
   :gray  => (144, 162, 186)
   :white => (240, 236, 226)
-  :mauve => (198, 134, 216)
+  :mauve => (210, 146, 228)
 }
 
 type Percent = Int where 0 <= it <= 100
@@ -54,18 +54,16 @@ pub fn photo(look: Look) -> Tile {
   ]
 }
 
-table footing_tint(footing: Footing) -> (u8, u8, u8) {
-  :firm => (10, 92, 54)
-  :soft => (132, 104, 0)
-  :trap => (150, 16, 32)
-}
-
-// An estimate is fainter than a measurement.
+// An estimate is fainter than a measurement. These stay apart on a terminal with 256 colors.
 pub fn tint(rating: Rating) -> tui.Color {
   match rating {
     :unknown => ink
-    :estimated(footing) => lit(footing_tint(footing), 58)
-    :measured(footing) => lit(footing_tint(footing))
+    :estimated(:firm) => :rgb(0, 58, 14)
+    :estimated(:soft) => :rgb(68, 56, 0)
+    :estimated(:trap) => :rgb(84, 8, 16)
+    :measured(:firm) => :rgb(0, 94, 52)
+    :measured(:soft) => :rgb(118, 84, 0)
+    :measured(:trap) => :rgb(146, 14, 30)
   }
 }
 
@@ -160,4 +158,13 @@ test "no two looks have the same photo, even without color" {
   }
 
   expect texts.size == 60 and texts.all(text => tui.display_width(text) == width)
+}
+
+test "each rating has a tint of its own, even with 256 colors" {
+  var ratings: List<Rating> = [:unknown]
+  for footing in Footing.all { ratings.extend([:estimated(footing), :measured(footing)]) }
+  codes = ratings.map(
+    rating => tui.format_runs([Run { text: "x", style: caption_style(rating) }], :ansi256)
+  )
+  expect Set.of(codes).size == 7
 }
