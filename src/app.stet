@@ -9,7 +9,7 @@ import ./rover { Move, Refusal, Report }
 import ./site { Site }
 
 // The last thing that happened. A move comes with what the map had said before it.
-pub type News = landed | moved(Report, Forecast?) | reached_outcrop | refused(Refusal)
+pub type News = landed | moved(Report, Forecast?) | reached_outcrop(Report) | refused(Refusal)
 
 // What the map shows: the predictions, the bare ground, or at the end the real slip.
 pub type Layer = hazards | camera | truth
@@ -87,7 +87,12 @@ fn App.attempt(edit self, move: Move) {
     return
   }
 
-  @news = if @trip.reached == reached_before { :moved(report, expected) } else { :reached_outcrop }
+  @news = if @trip.reached == reached_before {
+    :moved(report, expected)
+  } else {
+    :reached_outcrop(report)
+  }
+
   @debrief_if_over()
 }
 

@@ -8,6 +8,7 @@ test "reaching all three outcrops wins, and reveals the ground" {
   expect not player.press("ll").contains("was sand")
   screen = player.press("l")
   expect screen.contains("MISSION COMPLETE") and screen.contains("Charge used          6")
+  expect screen.contains("Slip was 4%: firm. That's all three outcrops!")
   expect screen.contains("tan    was sand") and screen.contains("::+~~!")
 }
 

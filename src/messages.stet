@@ -19,16 +19,20 @@ pub fn latest(app: App) -> Text {
   match app.news {
     :landed => "Reach the three outcrops before the battery runs out.\nAll ground is unknown until the wheels touch some. Press ? for how to play."
     :moved(report, expected) => of_move(report) + hindsight(report.slip, expected)
-    :reached_outcrop => "Outcrop reached!"
+    :reached_outcrop(report) => "{of_move(report)}\nOutcrop reached!"
     :refused(refusal) => of_refusal(refusal)
   }
 }
 
 fn last_words(app: App, outcome: Outcome) -> Text {
+  last_move = match app.news {
+    :moved(report, _) | :reached_outcrop(report) => "{of_move(report)} "
+    :landed | :refused(_) => Text()
+  }
+
   ending = match outcome {
-    :won => "All three outcrops reached, with {app.trip.rover.charge} charge to spare!"
-    :stranded if app.news is :moved(report, _) => "{of_move(report)} Out of charge."
-    :stranded => "There isn't enough charge left to move."
+    :won => "{last_move}That's all three outcrops!"
+    :stranded => "{last_move}Out of charge."
     :abandoned => "The expedition was called off."
   }
 

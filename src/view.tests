@@ -60,7 +60,7 @@ test "a move that's refused says why, and costs nothing" {
 
 test "an outcrop is ticked off once it's reached" {
   var player = Player.on([".2"])
-  expect player.press("l").contains("Outcrop reached!")
+  expect player.press("l").contains("Slip was 4%: firm.\nOutcrop reached!")
   expect player.press().contains("Outcrops [1][✓][3]")
 }
 

@@ -1,6 +1,4 @@
 // Types into the built program, PROGRAM, on a terminal of its own, and checks what it draws.
-//
-// Keep this to starting, a key or two and quitting. Test whole screens with a ui.Session.
 import exec
 import net
 import settings
@@ -31,6 +29,8 @@ fn main() {
   wait_for(terminal, edit screen, "site 1")
   terminal.add("l".bytes)
   wait_for(terminal, edit screen, "Slip was")
+  terminal.add("ay".bytes)
+  wait_for(terminal, edit screen, "was bedrock")
   terminal.add("q".bytes)
 
   // Read to the end, since it can't end while the terminal's buffer is full.
