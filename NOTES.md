@@ -12,3 +12,17 @@ SPEC.md is a short brief, so these were decided here.
 4. **I pay what I was told.** Every attempted move costs exactly its stated whole units, even if it gets nowhere. A move that's refused costs nothing, and I never spend charge that I don't have.
 5. **Spinning never helps, and backing out always does.** A spin leaves me where I was, and deeper. If I can pay to back out, I end up free, one step back along my tracks.
 6. **Every expedition can be won** on the battery that I start with, and I win only by reaching all three outcrops.
+
+## Other rules
+- Slip under 30% is firm, from 30% is soft, and from 60% is a trap.
+- A drive costs 2, plus 1 onto tilted ground or 2 onto steep, plus 2 for each level that the wheels are sunk. Backing out costs 2, plus 2 for each level. A wheel test costs 2.
+- Driving onto firm ground frees the wheels. Soft ground sinks them by 1 level, and a trap by 3. Testing a trap sinks them by 1.
+- Free wheels never spin. Sunk by 1 they spin at 60% slip, by 2 at 40%, by 3 at 20%, and any deeper on anything. A spin sinks them by 1 more, and still measures the ground ahead.
+- With no tracks behind it, a sunken rover backs out on the spot.
+- The rover lands with no samples, even of the ground under it. It keeps the first sample of each look.
+- An estimate is a weighted mean, rounded up. A sample that differs in both ripple and slope counts half as much as one that differs in just one.
+- Each site deals five materials to the five colors: bedrock is always firm, sand softens as its ripples grow, dust softens as they shrink, crust hides a trap where it's rippled, and scree gives way on slopes.
+- The lander and the outcrops stand on firm ground, at least 11 steps from one another. Outcrops can be reached in any order.
+- Par is the cheapest way to win by driving alone, with the ground known, so backing out can beat it. It's at most 125, and the battery is one and a half times par plus 20, rounded up to a multiple of 5.
+- The rover is stranded when it can't pay for any drive or to back out, even if it could still pay for a test.
+- A retry forgets every sample. Nothing is saved, and `q` quits at once.
