@@ -34,6 +34,9 @@ pub type App {
 pub fn App.new(site_number: u64, take trip: Expedition) -> App { App { site_number, trip } }
 
 pub fn App.at_site(site_number: u64) -> App {
+  claim result.site_number == site_number and result.trip.rover.charge == result.trip.battery
+  claim mission.is_battery_for(result.trip.battery, mission.generate(site_number).solution.price)
+
   start = mission.generate(site_number)
   App.new(site_number, Expedition.new(start.site, start.battery))
 }
@@ -60,10 +63,19 @@ pub fn App.give_up(edit self) {
   @debrief_if_over()
 }
 
-pub fn App.retry(edit self) { self = App.new(@site_number, @trip.restarted()) }
+pub fn App.retry(edit self) {
+  claim @trip.battery == old @trip.battery and @trip.rover.charge == @trip.battery
+
+  self = App.new(@site_number, @trip.restarted())
+}
 
 // The last site is followed by the first.
-pub fn App.next_site(edit self) { self = App.at_site(@site_number.checked_add(1) else 0) }
+pub fn App.next_site(edit self) {
+  claim @trip.rover.charge == @trip.battery
+  claim mission.is_battery_for(@trip.battery, mission.generate(@site_number).solution.price)
+
+  self = App.at_site(@site_number.checked_add(1) else 0)
+}
 
 pub fn App.cancel(edit self) { @mode = :driving }
 

@@ -17,9 +17,17 @@ const spacing = 11
 // Where even the best way costs more than this, it's a maze, and learning the ground rarely pays.
 const max_route_price = 125
 
+// Whether this is the smallest multiple of 5 that's at least one and a half times par plus 20. Both
+// sides are doubled, to keep the half unit of an odd par.
+pub spec fn is_battery_for(battery: Int, par: Int) -> Bool {
+  battery % 5 == 0 and 2 * (battery - 5) < 3 * par + 40 <= 2 * battery
+}
+
 // The same number always gives the same mission.
 pub fn generate(number: u64) -> Mission {
   claim wins(result.site, result.battery, result.solution.steps)
+  claim route.cheapest(result.site) == some(result.solution)
+  claim is_battery_for(result.battery, result.solution.price)
 
   var rng = random.new(number)
   loop {
