@@ -25,6 +25,7 @@ Green is firm, amber `+` is soft and red `!` is a trap. A strong tint was measur
 - A prediction depends only on the scenery and the samples, and every sample is a true measurement of ground that a wheel touched.
 - Ground is unknown exactly when no sample has its color and is within one step of its ripple and its slope.
 - An estimate lists every such sample and no other, and lies between the lowest and the highest of them. Ground that's called measured slips exactly as predicted.
+- Whether you land by a site's number, retry or go to the next site, you start with the smallest multiple of 5 that's at least one and a half times par plus 20. Finding par is only tested.
 - No move changes the ground.
 - Until the expedition ends, any move that the battery can pay for is attempted, and costs exactly its quoted price. A refused move changes nothing in the expedition.
 - A spin leaves the rover where it was, and deeper. Backing out frees it, and takes it one step back along its tracks if it has any.

@@ -3,6 +3,7 @@ import clock { FakeRandom }
 import sockets { FakeSignals }
 import system { FakeEnv, FakeLog, FakeStdin, FakeStdout }
 import unix { FakeTerminal }
+import extra/tui
 
 with Env = FakeEnv.new(),
   Log = FakeLog.new(),
@@ -44,6 +45,18 @@ test "an argument picks the site" {
   Env.arguments = ["4217"]
   Stdin.after(1s, "q")
   expect main() == 0 and Stdout.out.contains("site 4217")
+}
+
+test "with no argument, it lands at a random site with that site's battery" {
+  run_as_written()
+  Stdin.after(1s, "q")
+  expect main() == 0
+
+  // The fake's first number is 51949, where par is 117.
+  (before_site, rest) = Stdout.out.cut_bytes("site 51949")
+  var screen = tui.Pane.new(80, 24, 0)
+  _ = screen.push(before_site)
+  expect rest is not none and screen.frame(0).text().starts_with("Charge 200")
 }
 
 test "a site that isn't a whole number is refused" {

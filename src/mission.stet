@@ -41,7 +41,7 @@ pub fn generate(number: u64) -> Mission {
 }
 
 // The margin is what the player has to learn with.
-fn battery_for(cheapest_price: Size) -> Size { (cheapest_price * 3 / 2 + 20).round_up(5) }
+fn battery_for(cheapest_price: Size) -> Size { ((cheapest_price * 3).ceil_div(2) + 20).round_up(5) }
 
 // Returns none if there isn't enough firm ground for the lander and the outcrops.
 fn propose_site(edit rng: Rng) -> Site? {
