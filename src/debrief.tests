@@ -19,6 +19,30 @@ test "running out of charge strands the rover, and then nothing moves it" {
   expect player.press("hbtl") == screen
 }
 
+const caption = "This is the ground as it really was. Your tracks are underlined."
+
+test "a stranded rover is out of charge at 0, and too low with any more" {
+  (keys, charge, line) = each(
+    (
+      "l".repeat(4) + "j".repeat(7),
+      "Charge  13",
+      "The wheels spun and dug in, for 22 charge. Slip was 37%: soft. Charge too low.",
+    ),
+    ("kj".repeat(36), "Charge   1", "Drove on, for 2 charge. Slip was 7%: firm. Charge too low."),
+    (
+      "kkkj" + "jk".repeat(34),
+      "Charge   0",
+      "Drove on, for 2 charge. Slip was 7%: firm. Out of charge.",
+    ),
+  )
+
+  var player = Player.new(App.at_site(4217))
+  expect player.press().starts_with("Charge 145")
+  screen = player.press(keys)
+  expect screen.starts_with(charge) and screen.contains("STRANDED")
+  expect screen.contains("\n{line}\n{caption}\n")
+}
+
 test "giving up asks first, and then shows the route that sets par" {
   var player = Player.on(["...1", "TTT2", "TTT3"])
   expect player.press("a").contains("Give up")
