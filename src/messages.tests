@@ -1,0 +1,47 @@
+import ./player { Player }
+
+// No site has a larger battery than this.
+type Battery = Int where 2 <= it <= 210
+
+type Keys = h | j | k | l | th | tj | tk | tl | b
+
+// The report and the ending share one row, and the caption has the next.
+fn expect_stranded(screen: Str, charge: Size) {
+  rows = screen.lines()
+  expect rows[0].words().get(1) == "{charge}" and screen.contains("STRANDED")
+  expect rows[21].ends_with(if charge == 0 { ". Out of charge." } else { ". Charge too low." })
+  expect rows[22] == "This is the ground as it really was. Your tracks are underlined."
+}
+
+test "no screen says that the charge is out while some is left" (
+  battery: Battery,
+  moves: List<Keys>,
+) {
+  var player = Player.on([".s^T", "T/.s", "sTT/"], battery)
+  until_stranded = List.filled_by(battery, i => [Keys.l, :b][i % 2])
+  for keys in moves.first_items(20) + until_stranded {
+    says_out = player.press(keys.name).lower_ascii().contains("out of charge")
+    expect says_out == (player.app.trip.rover.charge == 0)
+    if player.app.debrief is not none { break }
+  }
+
+  expect_stranded(player.press(), player.app.trip.rover.charge)
+}
+
+// Each test of the trap sinks the wheels by 1, and from 48 deep a price can have three digits.
+test "a stranding shows whole at 80 by 24, whatever the last move was" {
+  lines = [".T", each(".", "^", "s", "T")]
+  depth = each(1, 4, 48, 49)
+  keys = "tl".repeat(depth) + each("j", "tj", "b")
+  left = each(0, 1)
+
+  var rehearsal = Player.on(lines, 1000)
+  _ = rehearsal.press(keys)
+  :moved(report, _) = rehearsal.app.news else panic("the last move was refused")
+  used = 1000 - rehearsal.app.trip.rover.charge
+
+  var player = Player.on(lines, used + left)
+  screen = player.press(keys)
+  expect_stranded(screen, left)
+  expect screen.lines()[21].contains(" for {report.price} charge. Slip was {report.slip}%: ")
+}
