@@ -12,6 +12,8 @@ SPEC.md is a short brief, so these were decided here.
 4. **I pay what I was told.** Every attempted move costs exactly its stated whole units, even if it gets nowhere. A move that's refused costs nothing, and I never spend charge that I don't have.
 5. **Spinning never helps, and backing out always does.** A spin leaves me where I was, and deeper. If I can pay to back out, I end up free, one step back along my tracks.
 6. **Every expedition can be won** on the battery that I start with, and I win only by reaching all three outcrops.
+7. **I land with my whole battery.** At every site, however I get there, it's the smallest multiple of 5 that's at least one and a half times par plus 20.
+8. **The game says that I'm out of charge only when my charge is 0.**
 
 ## Other rules
 - Slip under 30% is firm, from 30% is soft, and from 60% is a trap.
@@ -23,6 +25,7 @@ SPEC.md is a short brief, so these were decided here.
 - An estimate is a weighted mean, rounded up. A sample that differs in both ripple and slope counts half as much as one that differs in just one.
 - Each site deals five materials to the five colors: bedrock is always firm, sand softens as its ripples grow, dust softens as they shrink, crust hides a trap where it's rippled, and scree gives way on slopes.
 - The lander and the outcrops stand on firm ground, at least 11 steps from one another. Outcrops can be reached in any order.
-- Par is the cheapest way to win by driving alone, with the ground known, so backing out can beat it. It's at most 125, and the battery is one and a half times par plus 20, rounded up to a multiple of 5.
+- Par is the cheapest way to win by driving alone, with the ground known, so backing out can beat it. It's at most 125.
 - The rover is stranded when it can't pay for any drive or to back out, even if it could still pay for a test.
+- A stranded rover's last report ends with "Out of charge." at 0, and "Charge too low." with any more. That line and the caption under it show whole at 80 by 24, so the one report that wouldn't fit, of a spin at a trap for 100 or more, drops its comma.
 - A retry forgets every sample. Nothing is saved, and `q` quits at once.

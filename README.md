@@ -35,4 +35,4 @@ Green is firm, amber `+` is soft and red `!` is a trap. A strong tint was measur
 Each site is played to a win on its battery before it's offered to you.
 
 ## What's only tested
-The prices themselves, when wheels sink or spin, how samples are weighted, when the rover is stranded, and par. So are the keys and all that's drawn: that the screen shows the price that's charged, tints each cell by its prediction, and gives nothing hidden away. Simple bots check that reading the map usually wins, and that a wheel test pays on some sites but not on others.
+The prices themselves, when wheels sink or spin, how samples are weighted, when the rover is stranded, and par. So are the keys and all that's drawn: that the screen shows the price that's charged, tints each cell by its prediction, says "Out of charge." only at 0, and gives nothing hidden away. Simple bots check that reading the map usually wins, and that a wheel test pays on some sites but not on others.

@@ -43,6 +43,12 @@ test "a stranded rover is out of charge at 0, and too low with any more" {
   expect screen.contains("\n{line}\n{caption}\n")
 }
 
+test "the longest stranding drops its comma, to leave room for the caption" {
+  var player = Player.new(App.at_site(6))
+  line = "The wheels spun and dug in for 100 charge. Slip was 61%: a trap. Charge too low."
+  expect player.press("tk".repeat(49) + "k").contains("\n{line}\n{caption}\n")
+}
+
 test "giving up asks first, and then shows the route that sets par" {
   var player = Player.on(["...1", "TTT2", "TTT3"])
   expect player.press("a").contains("Give up")

@@ -5,6 +5,9 @@ import ./forecast { Forecast }
 import ./rover { Refusal, Report }
 import ./slip { Footing, Slip, footing }
 
+// The room for a line on a terminal of 80 by 24.
+const line_width = 80
+
 pub fn latest(app: App) -> Text {
   if app.mode is :testing {
     return "Test which way? One wheel measures the ground, though a trap will pull it in a little."
@@ -32,7 +35,7 @@ fn last_words(app: App, outcome: Outcome) -> Text {
 
   ending = match outcome {
     :won => "{last_move}That's all three outcrops!"
-    :stranded => "{last_move}Out of charge."
+    :stranded => stranding(last_move, app.trip.rover.charge)
     :abandoned => "The expedition was called off."
   }
 
@@ -43,6 +46,13 @@ fn last_words(app: App, outcome: Outcome) -> Text {
   }
 
   "{ending}\n{caption}"
+}
+
+fn stranding(last_move: Str, charge: Size) -> Text {
+  line = if charge == 0 { "{last_move}Out of charge." } else { "{last_move}Charge too low." }
+
+  // A spin at a trap for 100 or more is one column too long, and wrapping would hide the caption.
+  if line.size > line_width { line.replace(",", "") } else { line }
 }
 
 table verdict(ground: Footing) -> Str {

@@ -32,8 +32,11 @@ test "no screen says that the charge is out while some is left" (
 test "a stranding shows whole at 80 by 24, whatever the last move was" {
   lines = [".T", each(".", "^", "s", "T")]
   depth = each(1, 4, 48, 49)
-  keys = "tl".repeat(depth) + each("j", "tj", "b")
-  left = each(0, 1)
+  last_move = each(Keys.j, :tj, :b)
+  keys = "tl".repeat(depth) + last_move.name
+
+  // A rover that can test a wheel can also back out, or it would be stranded already.
+  left = each(0, 1) + if last_move is :tj { 2 * depth } else { 0 }
 
   var rehearsal = Player.on(lines, 1000)
   _ = rehearsal.press(keys)
