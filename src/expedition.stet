@@ -4,7 +4,7 @@ import ./forecast { Forecast, Sample }
 import ./grid { Cell, Direction }
 import ./rover { Move, Quote, Refusal, Report, Rover }
 import ./site { Site, outcrop_count }
-import ./terrain { Terrain }
+import ./terrain { Look, Terrain }
 
 pub type Outcome = won | stranded | abandoned
 
@@ -68,7 +68,26 @@ pub fn Expedition.forecast(self, cell: Cell) -> Forecast? {
   // Ground that the map calls measured never springs a surprise.
   claim if result is some(known) and known.is_measured { known.slip == @site.slip(cell) }
 
-  forecast.predict(@samples, @site.terrain.look(cell))
+  // Every sample counts, however many there are.
+  spec look = @site.terrain.look(cell)
+  claim (result is none) == every sample in @samples { not forecast.resembles(sample.look, look) }
+  claim if result is some(known) and not known.is_measured {
+    every sample in @samples {
+      known.evidence.has(sample) == forecast.resembles(sample.look, look)
+    }
+  }
+
+  claim result == forecast.predict(@samples, look)
+
+  @forecast_for(@site.terrain.look(cell))
+}
+
+// The same for a look, whether or not any cell has it.
+pub fn Expedition.forecast_for(self, look: Look) -> Forecast? {
+  // So all that `predict` claims is true of all of the samples.
+  claim result == forecast.predict(@samples, look)
+
+  forecast.predict(@samples, look)
 }
 
 pub fn Expedition.attempt(edit self, move: Move) -> Report {

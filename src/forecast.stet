@@ -18,6 +18,12 @@ pub data Forecast {
 pub type Rating = unknown | estimated(Footing) | measured(Footing)
 
 pub fn rating(prediction: Forecast?) -> Rating {
+  claim (result is :unknown) == (prediction is none)
+  claim (result is :measured(_)) == (prediction is some(forecast) and forecast.is_measured)
+  claim if result is :measured(ground) | :estimated(ground) {
+    prediction is some(forecast) and ground == footing(forecast.slip)
+  }
+
   known = prediction else return :unknown
   if known.is_measured { :measured(footing(known.slip)) } else { :estimated(footing(known.slip)) }
 }
@@ -52,6 +58,10 @@ pub fn predict(samples: [Sample], look: Look) -> Forecast? {
   // The map is never more hopeful than all of its evidence, or more fearful.
   claim if result is some(forecast) { is_within(forecast.slip, forecast.evidence) }
 
+  claim if result is some(forecast) and not forecast.is_measured {
+    is_weighted_mean(forecast.slip, forecast.evidence, look)
+  }
+
   if samples.first_where(sample => sample.look == look) is some(same) {
     return Forecast { slip: same.slip, is_measured: true, evidence: [same] }
   }
@@ -61,7 +71,7 @@ pub fn predict(samples: [Sample], look: Look) -> Forecast? {
   Forecast { slip: weighted_mean(evidence, look), is_measured: false, evidence }
 }
 
-spec fn resembles(a: Look, b: Look) -> Bool {
+pub spec fn resembles(a: Look, b: Look) -> Bool {
   a.color == b.color
     and -1 <= Int(a.ripple) - Int(b.ripple) <= 1
     and -1 <= Int(a.slope) - Int(b.slope) <= 1
@@ -70,6 +80,18 @@ spec fn resembles(a: Look, b: Look) -> Bool {
 spec fn is_within(slip: Int, evidence: [Sample]) -> Bool {
   (any sample in evidence { sample.slip <= slip })
     and any sample in evidence { sample.slip >= slip }
+}
+
+// Whether `slip` is the weighted mean of the evidence, rounded up.
+spec fn is_weighted_mean(slip: Int, evidence: [Sample], look: Look) -> Bool {
+  total = evidence.sum(sample => say(sample.look, look) * sample.slip)
+  says = evidence.sum(sample => say(sample.look, look))
+  (slip - 1) * says < total <= slip * says
+}
+
+// A sample that differs in both ripple and slope counts half as much as one that differs in one.
+spec fn say(a: Look, b: Look) -> Int {
+  if a.ripple != b.ripple and a.slope != b.slope { 1 } else { 2 }
 }
 
 // How much a sample counts toward other ground. Each step of ripple or slope halves it.
@@ -83,14 +105,17 @@ fn weight(a: Look, b: Look) -> Int {
 // Rounds up, toward caution.
 fn weighted_mean(evidence: [Sample], look: Look) -> Slip {
   require not evidence.is_empty()
-  claim is_within(result, evidence)
+  proved require every sample in evidence { resembles(sample.look, look) and sample.look != look }
+  claim is_within(result, evidence) and is_weighted_mean(result, evidence, look)
 
   var total = 0, weights = 0
   spec var lowest = evidence[0]
   spec var highest = evidence[0]
-  for sample in evidence {
+  for at, sample in evidence {
     invariant evidence.has(lowest) and evidence.has(highest) and weights >= 0
     invariant lowest.slip * weights <= total <= highest.slip * weights
+    invariant total == evidence[..at].sum(other => say(other.look, look) * other.slip)
+    invariant weights == evidence[..at].sum(other => say(other.look, look))
 
     share = weight(sample.look, look)
     total += share * sample.slip

@@ -111,7 +111,7 @@ fn side_panel(app: App) {
     debrief.draw(app.trip, review)
   } else {
     sidebar.moves(app.trip, app.mode is :testing)
-    notebook.draw("KNOWN", look => forecast.rating(forecast.predict(app.trip.samples, look)))
+    notebook.draw("KNOWN", look => forecast.rating(app.trip.forecast_for(look)))
   }
 }
 
