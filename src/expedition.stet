@@ -3,6 +3,7 @@
 import ./forecast { Forecast, Sample }
 import ./grid { Cell, Direction }
 import ./rover { Move, Quote, Refusal, Report, Rover }
+import ./rules
 import ./site { Site, outcrop_count }
 import ./terrain { Look, Terrain }
 
@@ -49,6 +50,10 @@ pub fn Expedition.revealed_site(self) -> Site? {
 // Returns none while the expedition goes on.
 pub fn Expedition.outcome(self) -> Outcome? {
   claim (result == some(:won)) == every i in 0..outcrop_count { @reached[i] }
+  claim (result == some(:abandoned)) == (@is_abandoned and result != some(:won))
+  claim if result is none | some(:stranded) {
+    (result is none) == rules.can_travel(@site.terrain, @rover)
+  }
 
   if @reached.all(is_reached => is_reached) { return :won }
   if @is_abandoned { return :abandoned }
@@ -61,7 +66,11 @@ fn Expedition.can_travel(self) -> Bool {
     or Direction.all.any(direction => @rover.can_attempt(@site.terrain, :drive(direction)))
 }
 
-pub fn Expedition.quote(self, move: Move) -> Quote? { @rover.quote(@site.terrain, move) }
+pub fn Expedition.quote(self, move: Move) -> Quote? {
+  claim rules.is_quote(@site.terrain, @rover, move, result)
+
+  @rover.quote(@site.terrain, move)
+}
 
 // Returns none if the cell is unknown.
 pub fn Expedition.forecast(self, cell: Cell) -> Forecast? {
@@ -104,6 +113,33 @@ pub fn Expedition.attempt(edit self, move: Move) -> Report {
   }
 
   claim if fails { identical(self, old self) }
+
+  claim if succeeds { rules.is_move(@site, old @rover, move, result, @rover) }
+
+  // Spinning never helps: a drive that doesn't arrive leaves the rover where it was, and deeper.
+  claim if succeeds and move is :drive(_) and @rover.cell != result.cell {
+    result.effect is :spun
+      and @rover.cell == old @rover.cell
+      and @rover.tracks == old @rover.tracks
+      and @rover.depth > old @rover.depth
+  }
+
+  // Backing out always does, whatever the ground. Only giving up or winning can rule it out.
+  claim if move is :back_out and (old @rover.depth > 0 or old @rover.tracks.size > 0) {
+    succeeds
+      == (old @rover.charge >= 2 + 2 * old @rover.depth
+        and (old self).outcome() is not some(:won | :abandoned))
+  }
+
+  claim if succeeds and move is :back_out {
+    @rover.depth == 0
+      and if old @rover.tracks.size == 0 {
+        @rover.cell == old @rover.cell
+      } else {
+        @rover.tracks + [@rover.cell] == old @rover.tracks
+          and @rover.cell.steps_to(old @rover.cell) == 1
+      }
+  }
 
   // The rover learns from the ground that it touched, learns nothing else and forgets nothing.
   claim if succeeds {

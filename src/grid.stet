@@ -16,12 +16,17 @@ pub table Direction | across: Int | down: Int {
 
 // Returns none at the edge of the map.
 pub fn Cell.toward(self, direction: Direction) -> Cell? {
+  claim if result is some(next) { next.steps_to(self) == 1 }
+
   column = try Column.of(@column + direction.across)
   row = try Row.of(@row + direction.down)
   Cell { column, row }
 }
 
 pub fn Cell.steps_to(self, other: Cell) -> Int {
+  claim result
+    == max(@column - other.column, other.column - @column) + max(@row - other.row, other.row - @row)
+
   (@column - other.column).abs() + (@row - other.row).abs()
 }
 

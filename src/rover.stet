@@ -24,6 +24,9 @@ pub type Rover {
   // The cells that it can back out through, with the latest last.
   pub readonly tracks: List<Cell> = [],
 }
+  // The tracks lead up to the rover, with no gaps.
+  claim every i in 1..@tracks.size { @tracks[i - 1].steps_to(@tracks[i]) == 1 }
+  claim if @tracks.last() is some(previous) { previous.steps_to(@cell) == 1 }
 
 pub fn Rover.new(cell: Cell, charge: Size) -> Rover { Rover { cell, charge } }
 
@@ -104,6 +107,8 @@ pub fn Rover.attempt(edit self, site: Site, move: Move) -> Report {
 }
 
 fn Rover.drive_onto(edit self, cell: Cell, slip: Slip) -> Effect {
+  proved require cell.steps_to(@cell) == 1
+
   has_spun = wheels.spins(@depth, slip)
   @depth = wheels.depth_after_drive(@depth, slip)
   if has_spun { return :spun }

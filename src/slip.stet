@@ -9,6 +9,8 @@ pub const soft_from = 30
 pub const trap_from = 60
 
 pub fn footing(slip: Slip) -> Footing {
+  claim (result is :firm) == (slip < 30) and (result is :trap) == (slip >= 60)
+
   if slip < soft_from { :firm } else if slip < trap_from { :soft } else { :trap }
 }
 
