@@ -1,11 +1,12 @@
 // What the player is doing, apart from how it's drawn. It holds an Expedition and never a live
 // Site, so nothing on the screen can come from the hidden soil.
-import ./expedition { Expedition, Outcome }
+import ./expedition { Expedition, Outcome, after_move }
 import ./forecast { Forecast }
 import ./grid { Cell, Direction }
 import ./mission
 import ./route { Route }
 import ./rover { Move, Refusal, Report }
+import ./rules
 import ./site { Site }
 
 // The last thing that happened. A move comes with what the map had said before it.
@@ -30,12 +31,33 @@ pub type App {
 }
   // The soil stays hidden for as long as the rover can be driven.
   claim if @debrief is not none { @trip.outcome() is not none }
+  claim if @layer is :truth { @debrief is not none }
+  // The ending that's shown is the real one.
+  claim if @debrief is some(review) {
+    @trip.outcome() == some(review.outcome) and review.site == @trip.hidden_site()
+  }
+  // Looking, changing the view, reading the help and calling something off are all free.
+  claim every pub method except [steer, back_out, give_up, retry, next_site] {
+    identical(@trip, old @trip)
+  }
+  claim every method except [next_site] {
+    @site_number == old @site_number
+      and @trip.hidden_site() == (old @trip).hidden_site()
+      and @trip.battery == old @trip.battery
+  }
 
 pub fn App.new(site_number: u64, take trip: Expedition) -> App { App { site_number, trip } }
+
+// Whether the rover has just landed at the mission that has this number, which can be won.
+spec fn App.is_at_start(self) -> Bool {
+  start = mission.generate(@site_number)
+  @trip.has_just_landed() and @trip.hidden_site() == start.site and @trip.battery == start.battery
+}
 
 pub fn App.at_site(site_number: u64) -> App {
   claim result.site_number == site_number and result.trip.rover.charge == result.trip.battery
   claim mission.is_battery_for(result.trip.battery, mission.generate(site_number).solution.price)
+  claim result.is_at_start()
 
   start = mission.generate(site_number)
   App.new(site_number, Expedition.new(start.site, start.battery))
@@ -58,6 +80,9 @@ pub fn App.show_help(edit self) { @mode = :reading_help }
 pub fn App.offer_to_give_up(edit self) { @mode = :giving_up }
 
 pub fn App.give_up(edit self) {
+  claim @trip.rover == old @trip.rover and @trip.samples == old @trip.samples
+  claim @trip.reached == old @trip.reached and @debrief is not none
+
   @mode = :driving
   @trip.abandon()
   @debrief_if_over()
@@ -65,6 +90,7 @@ pub fn App.give_up(edit self) {
 
 pub fn App.retry(edit self) {
   claim @trip.battery == old @trip.battery and @trip.rover.charge == @trip.battery
+  claim @trip.has_just_landed() and @debrief is none
 
   self = App.new(@site_number, @trip.restarted())
 }
@@ -73,6 +99,7 @@ pub fn App.retry(edit self) {
 pub fn App.next_site(edit self) {
   claim @trip.rover.charge == @trip.battery
   claim mission.is_battery_for(@trip.battery, mission.generate(@site_number).solution.price)
+  claim @is_at_start()
 
   self = App.at_site(@site_number.checked_add(1) else 0)
 }
@@ -80,6 +107,13 @@ pub fn App.next_site(edit self) {
 pub fn App.cancel(edit self) { @mode = :driving }
 
 pub fn App.steer(edit self, direction: Direction) {
+  // A key makes one attempt, at the move that the mode stands for.
+  claim @trip == match old @mode {
+    :driving => after_move(old @trip, :drive(direction))
+    :testing => after_move(old @trip, :test_wheel(direction))
+    :inspecting(_) | :giving_up | :reading_help => old @trip
+  }
+
   match @mode {
     :driving => @attempt(:drive(direction))
     :testing => @attempt(:test_wheel(direction))
@@ -88,9 +122,22 @@ pub fn App.steer(edit self, direction: Direction) {
   }
 }
 
-pub fn App.back_out(edit self) { @attempt(:back_out) }
+pub fn App.back_out(edit self) {
+  claim @trip == after_move(old @trip, :back_out)
+
+  @attempt(:back_out)
+}
 
 fn App.attempt(edit self, move: Move) {
+  claim @trip == after_move(old @trip, move)
+
+  // The report that's shown is of this move, and the ending follows at once.
+  claim if @news is :moved(report, _) | :reached_outcrop(report) {
+    rules.is_move(@trip.hidden_site(), old @trip.rover, move, report, @trip.rover)
+  }
+
+  claim if (old @trip).outcome() is none { (@debrief is none) == (@trip.outcome() is none) }
+
   @mode = :driving
   expected = if @trip.quote(move) is some(quote) { @trip.forecast(quote.cell) } else { none }
   reached_before = @trip.reached

@@ -23,17 +23,49 @@ pub type Expedition {
   claim every sample in @samples {
     sample.look == @site.terrain.look(sample.cell) and sample.slip == @site.soil.slip(sample.look)
   }
+  claim every j in 0..@samples.size {
+    every i in 0..j { @samples[i].look != @samples[j].look }
+  }
   claim @rover.charge <= @battery
+  // The ground stays as it is.
+  claim every method { @site == old @site and @battery == old @battery }
+  // Only a move can spend charge, shift the rover, teach the map or reach an outcrop.
+  claim every method except [attempt] {
+    @rover == old @rover and @samples == old @samples and @reached == old @reached
+  }
+  // An ending is final.
+  claim every method {
+    if (old self).outcome() is not none { identical(self, old self) }
+  }
+
+// The site, for claims alone. Code has to wait for `revealed_site`.
+pub spec fn Expedition.hidden_site(self) -> Site { @site }
+
+// Whether the rover is free at the lander with its whole battery, and nothing has happened yet.
+pub spec fn Expedition.has_just_landed(self) -> Bool {
+  @rover.cell == @site.lander
+    and @rover.charge == @battery
+    and @rover.depth == 0
+    and @rover.tracks.size == 0
+    and @samples.size == 0
+    and not @is_abandoned
+    and every i in 0..outcrop_count { not @reached[i] }
+}
 
 pub fn Expedition.new(site: Site, battery: Size) -> Expedition {
   claim result.samples.is_empty() and result.rover.charge == battery
   claim result.reached.all(is_reached => not is_reached)
+  claim result.has_just_landed() and result.site == site and result.battery == battery
 
   Expedition { site, battery, rover: Rover.new(site.lander, battery) }
 }
 
 // Returns a new try at the same site, with nothing learned.
-pub fn Expedition.restarted(self) -> Expedition { Expedition.new(@site, @battery) }
+pub fn Expedition.restarted(self) -> Expedition {
+  claim result.has_just_landed() and result.site == @site and result.battery == @battery
+
+  Expedition.new(@site, @battery)
+}
 
 pub fn Expedition.terrain(self) -> read Terrain { @site.terrain }
 
@@ -43,6 +75,7 @@ pub fn Expedition.outcrops(self) -> [Cell; outcrop_count] { @site.outcrops }
 
 pub fn Expedition.revealed_site(self) -> Site? {
   claim (result is none) == (@outcome() is none)
+  claim if result is some(site) { site == @site }
 
   if @outcome() is none { none } else { @site }
 }
@@ -100,9 +133,6 @@ pub fn Expedition.forecast_for(self, look: Look) -> Forecast? {
 }
 
 pub fn Expedition.attempt(edit self, move: Move) -> Report {
-  // The ground stays as it is.
-  claim @site == old @site
-
   // While the expedition goes on, any move that can be paid for is attempted at its stated price.
   claim succeeds
     == ((old self).outcome() is none
@@ -158,6 +188,8 @@ pub fn Expedition.attempt(edit self, move: Move) -> Report {
           + [Sample { cell: result.cell, look: @site.terrain.look(result.cell), slip: result.slip }]
   }
 
+  claim @is_abandoned == old @is_abandoned
+
   // An outcrop is reached by standing on it, and in no other way.
   claim if succeeds {
     every i in 0..outcrop_count {
@@ -181,7 +213,15 @@ pub fn Expedition.attempt(edit self, move: Move) -> Report {
 }
 
 pub fn Expedition.abandon(edit self) {
+  claim if (old self).outcome() is none { @outcome() == some(:abandoned) }
+
   if @outcome() is none { @is_abandoned = true }
+}
+
+// Returns the expedition after an attempt at the move, whether or not that's refused.
+pub fn after_move(take trip: Expedition, move: Move) -> Expedition {
+  _ = trip.attempt(move) catch _ { return trip }
+  trip
 }
 
 // Whatever is hidden, the same measurements of the same scenery give the same map.
