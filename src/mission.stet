@@ -23,11 +23,25 @@ pub spec fn is_battery_for(battery: Int, par: Int) -> Bool {
   battery % 5 == 0 and 2 * (battery - 5) < 3 * par + 40 <= 2 * battery
 }
 
+// Whether the lander and the outcrops are on firm ground, and at least 11 steps from one another.
+spec fn is_well_placed(site: Site) -> Bool {
+  site.slip(site.lander) < 30 and every j in 0..outcrop_count {
+    site.slip(site.outcrops[j]) < 30
+      and site.outcrops[j].steps_to(site.lander) >= 11
+      and every i in 0..j { site.outcrops[j].steps_to(site.outcrops[i]) >= 11 }
+  }
+}
+
 // The same number always gives the same mission.
 pub fn generate(number: u64) -> Mission {
   claim wins(result.site, result.battery, result.solution.steps)
   claim route.cheapest(result.site) == some(result.solution)
   claim is_battery_for(result.battery, result.solution.price)
+
+  // These have their own numbers, so that a change to a constant above is noticed.
+  claim result.solution.price <= 125
+  claim is_well_placed(result.site)
+  claim result.site.soil.is_dealt()
 
   var rng = random.new(number)
   loop {
@@ -45,12 +59,24 @@ fn battery_for(cheapest_price: Size) -> Size { ((cheapest_price * 3).ceil_div(2)
 
 // Returns none if there isn't enough firm ground for the lander and the outcrops.
 fn propose_site(edit rng: Rng) -> Site? {
+  claim if result is some(site) { is_well_placed(site) and site.soil.is_dealt() }
+
   terrain = Terrain.generate(edit rng)
   soil = Soil.generate(edit rng)
 
   var free = grid.all_cells().filter(cell => footing(soil.slip(terrain.look(cell))) is :firm)
   var spots = List<Cell>()
-  for _ in 0..=outcrop_count {
+  for placed in 0..outcrop_count + 1 {
+    invariant spots.size == placed
+    invariant every cell in free + spots { soil.slip(terrain.look(cell)) < 30 }
+    invariant every cell in free {
+      every other in spots { cell.steps_to(other) >= spacing }
+    }
+
+    invariant every j in 0..placed {
+      every i in 0..j { spots[j].steps_to(spots[i]) >= spacing }
+    }
+
     spot = try rng.choice(free)
     free.retain(cell => cell.steps_to(spot) >= spacing)
     spots.push(spot)

@@ -23,12 +23,24 @@ pub type Shift = Int where 0 <= it <= max_shift
 // There's a deposit for each color, in the order of `Color.all`.
 pub data Soil { deposits: [Deposit; 5] }
 
+// Whether each material has a color. There are five of each, so none has two.
+pub spec fn Soil.is_dealt(self) -> Bool {
+  every material: Material {
+    any deposit in @deposits { deposit.material == material }
+  }
+}
+
 pub fn Soil.generate(edit rng: Rng) -> Soil {
+  claim result.is_dealt()
+
   var deposits = [Deposit { material: :bedrock }; 5]
   for index, material in Material.all {
+    invariant every i in 0..index { deposits[i].material == Material.all[i] }
+
     deposits[index] = Deposit { material, shift: rng.between(0, max_shift) }
   }
 
+  prove every material: Material { deposits[Int(material)].material == material }
   rng.shuffle(edit deposits)
   Soil { deposits }
 }
@@ -36,8 +48,24 @@ pub fn Soil.generate(edit rng: Rng) -> Soil {
 pub fn Soil.material(self, color: Color) -> Material { @deposits[Int(color)].material }
 
 pub fn Soil.slip(self, look: Look) -> Slip {
+  claim if @material(look.color) is :bedrock { result < 30 }
+  claim if @material(look.color) is :crust { (result >= 60) == (look.ripple is :rippled) }
+  claim if @material(look.color) is :scree and look.slope is not :flat { result >= 30 }
+
   Deposit { material, shift } = @deposits[Int(look.color)]
   material.slips[Int(look.ripple)] + material.per_slope * Int(look.slope) + shift
+}
+
+// Sand softens as its ripples grow, dust as they shrink, and scree as it gets steeper.
+pub proof fn materials_keep_their_habits(soil: Soil, a: Look, b: Look) {
+  require a.color == b.color
+
+  spec material = soil.material(a.color)
+  spec is_rougher = a.slope == b.slope and Int(a.ripple) > Int(b.ripple)
+  spec is_steeper = a.ripple == b.ripple and Int(a.slope) > Int(b.slope)
+  claim if material is :sand and is_rougher { soil.slip(a) > soil.slip(b) }
+  claim if material is :dust and is_rougher { soil.slip(a) < soil.slip(b) }
+  claim if material is :scree and is_steeper { soil.slip(a) > soil.slip(b) }
 }
 
 test "slip follows the material of the color, the ripple and the slope" {
