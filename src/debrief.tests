@@ -1,7 +1,6 @@
 import ./app { App }
-import ./grid { Direction }
 import ./mission
-import ./player { Player }
+import ./player { Player, key_for }
 
 test "reaching all three outcrops wins, and reveals the ground" {
   var player = Player.on([".123", "sT"])
@@ -80,13 +79,6 @@ test "the last site is followed by the first" {
   var player = Player.new(App.at_site(u64.max_value()))
   _ = player.press("ayn")
   expect player.app.site_number == 0
-}
-
-table key_for(direction: Direction) -> Str {
-  :north => "k"
-  :south => "j"
-  :west  => "h"
-  :east  => "l"
 }
 
 test "a real site is won at par by typing its solution" {

@@ -1,8 +1,11 @@
-// Sites that tests draw by hand.
-import ./grid { Cell }
+// Sites that tests draw by hand or at random, and expeditions that are well under way.
+import random { Rng }
+import ./expedition { Expedition, after_move }
+import ./grid { Cell, Direction }
+import ./rover { Move }
 import ./site { Site }
 import ./soil { Deposit, Material, Soil }
-import ./terrain { Look, Terrain }
+import ./terrain { Color, Look, Ripple, Slope, Terrain }
 
 // Rust is bedrock, tan is sand, gray is dust, white is crust and mauve is scree.
 pub fn plain_soil() -> Soil {
@@ -40,4 +43,45 @@ pub fn site_of(lines: [Str]) -> Site {
   }
 
   site
+}
+
+pub fn all_looks() -> List<Look> {
+  var looks = List<Look>()
+  for color in Color.all {
+    for ripple in Ripple.all {
+      for slope in Slope.all { looks.push(Look { color, ripple, slope }) }
+    }
+  }
+
+  looks
+}
+
+// Every cell has a look of its own choosing, so that a short drive takes many samples.
+pub fn patchwork(edit rng: Rng) -> Site {
+  var site = Site { ..site_of([]), soil: Soil.generate(edit rng), lander: at(8, 8) }
+  looks = all_looks()
+  for cell in grid.all_cells() {
+    site.terrain.looks[cell.row][cell.column] = looks[rng.below(looks.size)]
+  }
+
+  site
+}
+
+// Picks a move at random, but backs out before the wheels are buried.
+pub fn wander(trip: Expedition, edit rng: Rng) -> Move {
+  if trip.rover.depth > 3 { return :back_out }
+  direction = Direction.all[rng.below(4)]
+  if rng.chance(0.25) { :test_wheel(direction) } else { :drive(direction) }
+}
+
+// Returns an expedition on a patchwork that has made this many moves, and has charge to spare.
+pub fn under_way(seed: u32, move_count: Size) -> Expedition {
+  var rng = random.new(seed)
+  var trip = Expedition.new(patchwork(edit rng), 60 + 6 * move_count)
+  for _ in 0..move_count {
+    move = wander(trip, edit rng)
+    trip = after_move(trip, move)
+  }
+
+  trip
 }

@@ -4,6 +4,8 @@ import extra/tui { Frame }
 import ./app { App }
 import ./expedition { Expedition }
 import ./fixtures { site_of }
+import ./grid { Direction }
+import ./rover { Move }
 import ./view
 
 pub type Player { pub app: App, pub session: ui.Session }
@@ -24,3 +26,38 @@ pub fn Player.frame(edit self, keys: Str = "") -> Frame {
 
 // Types the keys, and returns the text on the screen.
 pub fn Player.press(edit self, keys: Str = "") -> Text { @frame(keys).text() }
+
+// Every key that does something, but for those that start again or quit.
+pub table Key | typed: Str | direction: Direction? {
+  h           | "h"        | :west
+  j           | "j"        | :south
+  k           | "k"        | :north
+  l           | "l"        | :east
+  left        | "\x1b[D"   | :west
+  down        | "\x1b[B"   | :south
+  up          | "\x1b[A"   | :north
+  right       | "\x1b[C"   | :east
+  t           | "t"        | none
+  b           | "b"        | none
+  i           | "i"        | none
+  v           | "v"        | none
+  a           | "a"        | none
+  y           | "y"        | none
+  help        | "?"        | none
+  escape      | "\x1b"     | none
+}
+
+pub table key_for(direction: Direction) -> Str {
+  :north => "k"
+  :south => "j"
+  :west  => "h"
+  :east  => "l"
+}
+
+pub fn keys_for(move: Move) -> Text {
+  match move {
+    :drive(direction) => key_for(direction)
+    :test_wheel(direction) => "t{key_for(direction)}"
+    :back_out => "b"
+  }
+}

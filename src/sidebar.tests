@@ -1,5 +1,8 @@
-import ./fixtures { at }
-import ./player { Player }
+import random
+import ./app { App }
+import ./expedition { after_move }
+import ./fixtures { at, under_way }
+import ./player { Key, Player, key_for, keys_for }
 
 test "each drive shows its price, its ground and what's known of its slip" {
   var player = Player.on(["..^", "./"])
@@ -62,4 +65,70 @@ test "the charge on the screen drops by the price on the screen" (commands: List
     price = number_after(before, command.row) else 0
     expect number_after(after, "Charge") == charge - price
   }
+}
+
+test "the TEST panel states the price of a test, whatever the slope and the depth" {
+  var player = Player.on([".T^", "./"])
+  screen = player.press("lt")
+  expect screen.contains("TEST     COST") and screen.contains("Wheels sunk 3")
+  expect screen.contains("↓ south     2 -/") and screen.contains("→ east      2 -▲")
+  expect screen.contains("↑ north     -") and screen.contains("b back out  8")
+  expect player.press("l").starts_with("Charge  96")
+}
+
+// Returns the move that the screen offers for the key, and the label of its row in the panel.
+fn offer(screen: Str, key: Key) -> (Move, Text)? {
+  is_driving = screen.contains("←↑↓→ drive") and screen.contains("DRIVE    COST")
+  is_testing = screen.contains("←↑↓→ test") and screen.contains("TEST     COST")
+  if not is_driving and not is_testing { return none }
+  if key is :b { return (:back_out, "b back out") }
+  direction = try key.direction
+  move: Move = if is_testing { :test_wheel(direction) } else { :drive(direction) }
+  (move, "{arrow(direction)} {direction.name}")
+}
+
+test "any key makes the move that the screen offers, at the price beside it, or else is free" (
+  seed: u32,
+  move_count: u8,
+  keys: List<Key>,
+) {
+  var player = Player.new(App.new(7, under_way(seed, move_count)))
+  var screen = player.press()
+  for key in keys.first_items(30) {
+    if player.app.trip.outcome() is not none or (key is :y and screen.contains("Give up")) { break }
+    charge = number_after(screen, "Charge") else panic("no charge")
+    var expected = player.app.trip, price = 0
+    if offer(screen, key) is some((move, row)) {
+      expected = after_move(expected, move)
+      if number_after(screen, row) is some(stated) and stated <= charge { price = stated }
+    }
+
+    screen = player.press(key.typed)
+    expect player.app.trip == expected
+    expect number_after(screen, "Charge") == charge - price
+    if price > 0 { expect screen.contains(" for {price} charge. ") }
+  }
+}
+
+// Generated keys seldom test in each direction from deep in, or spend the last of the charge.
+test "both panels state what each move would take, all the way to a stranding" {
+  var rng = random.new(each(0..3))
+  var player = Player.new(App.new(7, Expedition.new(fixtures.patchwork(edit rng), 210)))
+  while player.app.debrief is none {
+    trip = player.app.trip
+    for heading in ["TEST     COST", "DRIVE    COST"] {
+      screen = player.press("t")
+      expect screen.contains(heading)
+      for key in [Key.h, :j, :k, :l, :b] {
+        (move, row) = offer(screen, key) else panic("{key} isn't offered")
+        expect number_after(screen, row) == trip.quote(move)?.price
+      }
+    }
+
+    move = fixtures.wander(trip, edit rng)
+    _ = player.press(keys_for(move))
+    expect player.app.trip == after_move(trip, move)
+  }
+
+  expect player.app.trip.outcome() == :stranded
 }
