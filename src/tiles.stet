@@ -168,3 +168,15 @@ test "each rating has a tint of its own, even with 256 colors" {
   )
   expect Set.of(codes).size == 7
 }
+
+test "firm is green, soft is amber and a trap is red, and an estimate is fainter" {
+  ground = each(Footing.all)
+  :rgb(red, green, blue) = tint(:measured(ground)) else panic("not a mix")
+  :rgb(faint_red, faint_green, _) = tint(:estimated(ground)) else panic("not a mix")
+  expect faint_red <= red and faint_green < green
+  for (r, g) in [(Int(red), Int(green)), (Int(faint_red), Int(faint_green))] {
+    expect ground == if g > r { Footing.firm } else if 2 * g > r { :soft } else { :trap }
+  }
+
+  expect blue < max(red, green)
+}

@@ -1,0 +1,197 @@
+// Reads the whole screen back, a cell at a time, and compares it with what the samples say.
+import random
+import extra/tui { Frame, Style }
+import ./app { App }
+import ./expedition { Expedition, after_move }
+import ./fixtures { all_looks, at, patchwork, under_way, wander }
+import ./forecast { Rating, Sample }
+import ./grid { Cell }
+import ./player { Player, keys_for }
+import ./slip { Footing }
+import ./terrain { Look }
+import ./tiles
+
+// Where things are at 80 by 24.
+const map_row = 2
+const panel_column = 56
+const table_column = 63
+
+data Glyph { char: Char, style: Style }
+
+type Screen { rows: List<List<Glyph>> }
+
+fn Screen.new(frame: Frame) -> Screen {
+  rows = frame.runs().map(runs => runs.flat_map(run => run.text.char_list()
+    .map(char => Glyph { char, style: run.style })))
+  Screen { rows }
+}
+
+fn text_of(glyphs: [Glyph]) -> Text { glyphs.map(glyph => "{glyph.char}").join("") }
+
+fn Screen.tile(self, cell: Cell) -> [Glyph] {
+  @rows[map_row + cell.row][3 * cell.column..3 * cell.column + 3]
+}
+
+fn Screen.table_entry(self, look: Look) -> Glyph {
+  heading = @rows.find_where(row => text_of(row).contains("-/▲ :/▲")) else panic("no table")
+  @rows[heading + 1 + Int(look.color)][table_column + 4 * Int(look.ripple) + Int(look.slope)]
+}
+
+// Returns the panel's lines that aren't blank.
+fn Screen.panel(self) -> List<Text> {
+  lines = @rows[map_row..map_row + grid.rows].map(
+    row => copy text_of(row[min(panel_column, row.size)..]).trim()
+  )
+  lines.filter(line => not line.is_empty())
+}
+
+// What NOTES.md says that the map should predict. This calls nothing in forecast.stet.
+data Belief { slip: Int, is_measured: Bool, evidence: List<Sample> }
+
+fn belief(samples: [Sample], look: Look) -> Belief? {
+  var evidence = List<Sample>(), total = 0, votes = 0
+  for sample in samples {
+    if sample.look == look {
+      return Belief { slip: sample.slip, is_measured: true, evidence: [sample] }
+    }
+
+    ripples = (Int(sample.look.ripple) - Int(look.ripple)).abs()
+    slopes = (Int(sample.look.slope) - Int(look.slope)).abs()
+    if sample.look.color != look.color or ripples > 1 or slopes > 1 { continue }
+    vote = if ripples + slopes == 2 { 1 } else { 2 }
+    evidence.push(sample)
+    total += vote * sample.slip
+    votes += vote
+  }
+
+  if votes == 0 { return none }
+  Belief { slip: (total + votes - 1) / votes, is_measured: false, evidence }
+}
+
+table footing_of(slip: Int) -> Footing {
+  0..=29  => :firm
+  30..=59 => :soft
+  else    => :trap
+}
+
+table mark_of(ground: Footing) -> Char {
+  :firm => ' '
+  :soft => '+'
+  :trap => '!'
+}
+
+fn slip_shown(held: Belief?) -> Text {
+  known = held else return "?"
+  if known.is_measured { "{known.slip}%" } else { "~{known.slip}%" }
+}
+
+// Whether the glyphs all have the belief's tint, and end with its mark.
+fn shows(glyphs: [Glyph], held: Belief?) -> Bool {
+  (rating, mark): (Rating, Char) = match held {
+    none => (:unknown, '?')
+    some(known) => {
+      ground = footing_of(known.slip)
+      (if known.is_measured { :measured(ground) } else { :estimated(ground) }, mark_of(ground))
+    }
+  }
+
+  glyphs.last()?.char == mark and glyphs.all(glyph => glyph.style.background == tiles.tint(rating))
+}
+
+// The rover and the outcrops cover the ground that they're on.
+fn open_cells(trip: Expedition) -> List<Cell> {
+  grid.all_cells().filter(cell => cell != trip.rover.cell and not trip.outcrops().has(cell))
+}
+
+fn expect_hazard_map(screen: Screen, trip: Expedition) {
+  for cell in open_cells(trip) {
+    look = trip.terrain().look(cell)
+    expect shows(screen.tile(cell), belief(trip.samples, look))
+    expect text_of(screen.tile(cell)[..2]) == tiles.photo(look)[0].text
+  }
+
+  for look in all_looks() {
+    expect shows([screen.table_entry(look)], belief(trip.samples, look))
+  }
+
+  for index, direction in grid.Direction.all {
+    ahead = trip.rover.cell.toward(direction) else continue
+    held = belief(trip.samples, trip.terrain().look(ahead))
+    expect screen.panel()[1 + index].ends_with(" {slip_shown(held)}")
+    expect shows(screen.rows[map_row + 1 + index][panel_column + 14..panel_column + 17], held)
+  }
+}
+
+// Moves the cursor to the cell, checks what's said of it, and goes back to driving.
+fn expect_inspection(edit player: Player, cell: Cell) {
+  trip = player.app.trip
+  (across, down) = (cell.column - trip.rover.cell.column, cell.row - trip.rover.cell.row)
+  keys = "i{"l".repeat(max(across, 0))}{"h".repeat(max(-across, 0))}"
+    + "{"j".repeat(max(down, 0))}{"k".repeat(max(-down, 0))}"
+  screen = Screen.new(player.frame(keys))
+  _ = player.frame("i")
+
+  said = screen.panel()[3..]
+  known = belief(trip.samples, trip.terrain().look(cell)) else {
+    expect said[0] == "Unknown"
+    return
+  }
+
+  source = if known.is_measured { "Measured" } else { "Estimated" }
+  expect said[0] == "{source} {slip_shown(known)} {footing_of(known.slip)}"
+  expect said[1].starts_with("FROM {known.evidence.size} SAMPLE")
+  expect said.size == 2 + known.evidence.size
+  for index, sample in known.evidence {
+    letter = "({Char(u8('A' + index))})"
+    expect said[2 + index].words().list()
+      == [letter, "{sample.slip}%", "{sample.look.ripple}", "{sample.look.slope}"]
+    expect text_of(screen.tile(sample.cell)) == letter
+  }
+}
+
+test "the map, the table, the panel and the inspector all say what the samples do" (
+  seed: u32,
+  move_count: u8,
+  cell: Cell,
+) {
+  var player = Player.new(App.new(7, under_way(seed, move_count)))
+  expect_hazard_map(Screen.new(player.frame()), player.app.trip)
+  expect_inspection(edit player, cell)
+}
+
+test "they go on saying so after each new sample, until every look is measured" {
+  var rng = random.new(1)
+  var trip = Expedition.new(patchwork(edit rng), 100_000)
+  while trip.samples.size < all_looks().size {
+    move = wander(trip, edit rng)
+    next = after_move(trip, move)
+    expect next.outcome() is none
+    if next.samples.size > trip.samples.size {
+      var player = Player.new(App.new(7, trip))
+      expect_hazard_map(Screen.new(player.frame(keys_for(move))), next)
+      expect_inspection(edit player, at(rng.below(grid.columns), rng.below(grid.rows)))
+    }
+
+    trip = next
+  }
+}
+
+test "an ending shows the true footing of every cell and every look" (seed: u32) {
+  var player = Player.new(App.new(7, under_way(seed, 20)))
+  screen = Screen.new(player.frame("ay"))
+  trip = player.app.trip
+  site = trip.revealed_site() else panic("it isn't over")
+  on_route = player.app.debrief?.par.map(route => route.cells(site.lander)) else []
+  for cell in open_cells(trip) {
+    // The route's dot takes the place of the mark.
+    glyphs = screen.tile(cell)
+    ground = footing_of(site.slip(cell))
+    expect glyphs[2].char == if on_route.has(cell) { '•' } else { mark_of(ground) }
+    expect glyphs.all(glyph => glyph.style.background == tiles.tint(:measured(ground)))
+  }
+
+  for look in all_looks() {
+    truth = Belief { slip: site.soil.slip(look), is_measured: true, evidence: [] }
+    expect shows([screen.table_entry(look)], truth)
+  }
+}
