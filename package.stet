@@ -5,3 +5,10 @@ limits src/main.stet
   may run nothing
   // Whatever is drawn gets its predictions from the expedition, which passes on every sample.
   only src/expedition may use src/forecast.predict
+  // A site's number gives its soil, and so would a move or an ending that's tried on a copy.
+  only src/app may use src/mission.generate, src/expedition.Expedition.abandon
+  only src/app, src/mission may use src/expedition.Expedition.attempt
+  nobody may use src/expedition.after_move
+  only src/mission may use src/soil.Soil.generate
+  only src/main may use src/app.App.at_site, src/app.App.new
+  only src/view may use src/app.App.give_up, src/app.App.steer, src/app.App.back_out

@@ -60,3 +60,10 @@ fn tile(app: App, cell: Cell, evidence: [Sample], par: [Cell]) -> Tile {
 
   tiles.rated(look, forecast.rating(trip.forecast(cell)), has_tracks)
 }
+
+// Until the end, each cell is drawn the same whatever the soil is.
+pub proof fn map_hides_the_soil(a: App, b: App, cell: Cell, evidence: [Sample], par: [Cell]) {
+  require a.trip.is_twin_of(b.trip), a.layer == b.layer, a.trip.outcome() is none
+
+  claim tile(a, cell, evidence, par) == tile(b, cell, evidence, par)
+}

@@ -218,7 +218,8 @@ pub fn Expedition.abandon(edit self) {
   if @outcome() is none { @is_abandoned = true }
 }
 
-// Returns the expedition after an attempt at the move, whether or not that's refused.
+// Returns the expedition after an attempt at the move, whether or not that's refused. It's for
+// claims and tests, since package.stet keeps the game from trying a move on a copy.
 pub fn after_move(take trip: Expedition, move: Move) -> Expedition {
   _ = trip.attempt(move) catch _ { return trip }
   trip
@@ -229,4 +230,32 @@ pub proof fn soil_is_not_consulted(a: Expedition, b: Expedition, cell: Cell) {
   require identical(a.samples, b.samples), a.site.terrain == b.site.terrain
 
   claim a.forecast(cell) == b.forecast(cell)
+}
+
+// Whether the two differ in nothing but their soil.
+pub spec fn Expedition.is_twin_of(self, other: Expedition) -> Bool {
+  @site == Site { ..other.site, soil: @site.soil }
+    and @battery == other.battery
+    and identical(@rover, other.rover)
+    and identical(@samples, other.samples)
+    and @reached == other.reached
+    and @is_abandoned == other.is_abandoned
+}
+
+// Until the end, nothing that can be asked of an expedition depends on its soil.
+pub proof fn twins_answer_alike(a: Expedition, b: Expedition, move: Move, look: Look) {
+  require a.is_twin_of(b)
+
+  claim a.terrain() == b.terrain() and a.lander() == b.lander() and a.outcrops() == b.outcrops()
+  claim a.quote(move) == b.quote(move) and a.forecast_for(look) == b.forecast_for(look)
+  claim a.outcome() == b.outcome()
+  claim if a.outcome() is none { a.revealed_site() == b.revealed_site() }
+}
+
+// A move gives away the slip of the one cell that it touches, and nothing else.
+pub proof fn twins_move_alike(a: Expedition, b: Expedition, move: Move) {
+  require a.is_twin_of(b)
+  require if a.quote(move) is some(quote) { a.site.slip(quote.cell) == b.site.slip(quote.cell) }
+
+  claim after_move(a, move).is_twin_of(after_move(b, move))
 }
