@@ -113,3 +113,11 @@ test "any keys at any size keep the game in order" (choices: List<u8>, columns: 
     expect player.app.layer is not :truth or player.app.debrief is not none
   }
 }
+
+test "q quits at once, whatever the player is doing" {
+  var player = Player.on([".TT"], 20)
+  _ = player.press(each("", "l", "t", "i", "v", "a", "?", "ay", "ayi", "ay?", "lll"))
+  expect not player.session.has_quit()
+  _ = player.press("q")
+  expect player.session.has_quit()
+}
