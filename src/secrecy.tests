@@ -9,7 +9,7 @@ import ./mission
 import ./player { Key, Player, keys_for }
 import ./site { Site }
 import ./soil { Deposit, Material, Soil }
-import ./terrain { Color }
+import ./terrain { Color, Look }
 
 // Gives each color another material, if there's one that would have given the same samples.
 fn other_soil(real: Soil, samples: [Sample], edit rng: Rng) -> Soil {
@@ -113,7 +113,49 @@ test "nor does any view of a real site, from the landing to the last move" {
 test "a twin can differ under a color that has been sampled" {
   var real = fixtures.plain_soil(), rng = random.new(0)
   real.deposits[Int(Color.rust)].shift = 4
-  look = terrain.Look { color: :rust, ripple: :smooth, slope: :flat }
+  look = Look { color: :rust, ripple: :smooth, slope: :flat }
   other = other_soil(real, [Sample { cell: fixtures.at(0, 0), look, slip: 8 }], edit rng)
   expect other.deposits[Int(Color.rust)] == Deposit { material: :crust }
+}
+
+// One sample settles the material of its color, but for these coincidences, which play seldom
+// meets.
+data Coincidence { look: Look, real: Soil, other: Soil }
+
+fn coincidences() -> List<Coincidence> {
+  var found = List<Coincidence>()
+  for look in rust_looks() {
+    for index, first in Material.all {
+      for second in Material.all[..index] {
+        gap = all_of(first, 0).slip(look) - all_of(second, 0).slip(look)
+        if gap.abs() > 6 { continue }
+        (real, other) = (all_of(first, max(-gap, 0)), all_of(second, max(gap, 0)))
+        found.push(Coincidence { look, real, other })
+      }
+    }
+  }
+
+  found
+}
+
+fn all_of(material: Material, shift: soil.Shift) -> Soil {
+  Soil { deposits: [Deposit { material, shift }; 5] }
+}
+
+fn rust_looks() -> List<Look> { fixtures.all_looks().filter(look => look.color is :rust) }
+
+test "an estimate doesn't give away the truth that it guesses at" {
+  set_time_limit(120s)
+  Coincidence { look, real, other } = each(coincidences())
+  var site = fixtures.site_of([])
+  site.terrain.looks[0][1] = look
+  for column, guessed in rust_looks() { site.terrain.looks[1][column] = guessed }
+
+  // Test the look, then inspect each of the others.
+  var player = land(site, real), twin = land(site, other)
+  for keys in ["tl", "t", "t", "ij"] + List.filled(11, "l") {
+    expect twin.frame(keys).runs() == player.frame(keys).runs()
+  }
+
+  expect player.app.trip.samples.size == 1
 }
