@@ -136,6 +136,7 @@ fn App.attempt(edit self, move: Move) {
     rules.is_move(@trip.hidden_site(), old @trip.rover, move, report, @trip.rover)
   }
 
+  claim if @news is :moved(report, guess) { guess == (old @trip).forecast(report.cell) }
   claim if (old @trip).outcome() is none { (@debrief is none) == (@trip.outcome() is none) }
 
   @mode = :driving

@@ -108,6 +108,8 @@ fn expect_hazard_map(screen: Screen, trip: Expedition) {
     look = trip.terrain().look(cell)
     expect shows(screen.tile(cell), belief(trip.samples, look))
     expect text_of(screen.tile(cell)[..2]) == tiles.photo(look)[0].text
+    expect screen.tile(cell)[0].style.color == tiles.color_name(look.color).style.color
+    expect screen.tile(cell)[0].style.underline == trip.rover.tracks.has(cell)
   }
 
   for look in all_looks() {
@@ -119,6 +121,23 @@ fn expect_hazard_map(screen: Screen, trip: Expedition) {
     held = belief(trip.samples, trip.terrain().look(ahead))
     expect screen.panel()[1 + index].ends_with(" {slip_shown(held)}")
     expect shows(screen.rows[map_row + 1 + index][panel_column + 14..panel_column + 17], held)
+  }
+}
+
+// The report gives the true slip, and what the map had said before the move.
+fn expect_report(screen: Screen, before: Expedition, after: Expedition) {
+  sample = after.samples.last() else panic("nothing was measured")
+  (report, hindsight) = (text_of(screen.rows[21]), text_of(screen.rows[22]))
+  expect report.contains("Slip was {sample.slip}%: ")
+  expect report.trim().ends_with(" {footing_of(sample.slip)}.")
+  if after.reached != before.reached { return }
+  match belief(before.samples, sample.look) {
+    none => expect hindsight.starts_with("That was unknown ground.")
+    some(guess) => {
+      expect hindsight.contains("The map had estimated {guess.slip}%")
+      is_surprise = footing_of(guess.slip) != footing_of(sample.slip)
+      expect hindsight.starts_with("Surprise!") == is_surprise
+    }
   }
 }
 
@@ -157,6 +176,7 @@ test "the map, the table, the panel and the inspector all say what the samples d
   var player = Player.new(App.new(7, under_way(seed, move_count)))
   expect_hazard_map(Screen.new(player.frame()), player.app.trip)
   expect_inspection(edit player, cell)
+  expect_hazard_map(Screen.new(player.frame("t")), player.app.trip)
 }
 
 test "they go on saying so after each new sample, until every look is measured" {
@@ -168,7 +188,9 @@ test "they go on saying so after each new sample, until every look is measured" 
     expect next.outcome() is none
     if next.samples.size > trip.samples.size {
       var player = Player.new(App.new(7, trip))
-      expect_hazard_map(Screen.new(player.frame(keys_for(move))), next)
+      screen = Screen.new(player.frame(keys_for(move)))
+      expect_hazard_map(screen, next)
+      expect_report(screen, trip, next)
       expect_inspection(edit player, at(rng.below(grid.columns), rng.below(grid.rows)))
     }
 

@@ -132,3 +132,10 @@ test "both panels state what each move would take, all the way to a stranding" {
 
   expect player.app.trip.outcome() == :stranded
 }
+
+test "the panel says at what slip sunken wheels will spin" {
+  (depth, warning) = each((1, "at 60%+"), (2, "at 40%+"), (3, "at 20%+"))
+  var player = Player.on([".T"])
+  screen = player.press("tl".repeat(depth))
+  expect screen.contains("Wheels sunk {depth} ") and screen.contains("They'll spin {warning}")
+}
