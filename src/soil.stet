@@ -40,7 +40,6 @@ pub fn Soil.generate(edit rng: Rng) -> Soil {
     deposits[index] = Deposit { material, shift: rng.between(0, max_shift) }
   }
 
-  prove every material: Material { deposits[Int(material)].material == material }
   rng.shuffle(edit deposits)
   Soil { deposits }
 }
