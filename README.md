@@ -22,17 +22,38 @@ It's best on a terminal of at least 80 by 24, with 256 colors or more.
 Green is firm, amber `+` is soft and red `!` is a trap. A strong tint was measured, a faint one is an estimate, and `?` is unknown.
 
 ## What's proved
-- A prediction depends only on the scenery and the samples, and every sample is a true measurement of ground that a wheel touched.
-- Ground is unknown exactly when no sample has its color and is within one step of its ripple and its slope.
-- An estimate lists every such sample and no other, and lies between the lowest and the highest of them. Ground that's called measured slips exactly as predicted.
-- Whether you land by a site's number, retry or go to the next site, you start with the smallest multiple of 5 that's at least one and a half times par plus 20. Finding par is only tested.
-- No move changes the ground.
+The proofs stop short of the terminal. They cover the game from the action that a key asks for to the prices, reports and predictions that the screen is given.
+
+**The map**
+- A prediction depends only on the scenery and the samples. Every sample is a true measurement of ground that a wheel touched, and the first of each look is kept for the whole try.
+- Ground is unknown exactly when no sample has its color and is within one step of its ripple and its slope, however many samples there are.
+- An estimate lists every such sample and no other. It's their weighted mean, rounded up, and lies between the lowest and the highest of them. Ground that's called measured slips exactly as predicted.
+- Until the end, the prices, the predictions and the tile that's picked for each cell of the map don't depend on the soil, except through the samples. A move's result depends on the slip of just the cell that it touches.
+
+**Moves**
+- Ground that looks the same slips the same, and nothing but going to the next site changes it.
 - Until the expedition ends, any move that the battery can pay for is attempted, and costs exactly its quoted price. A refused move changes nothing in the expedition.
+- The prices, and when and how far the wheels sink or spin, are as NOTES.md gives them.
 - A spin leaves the rover where it was, and deeper. Backing out frees it, and takes it one step back along its tracks if it has any.
-- You win exactly when the rover has stood on all three outcrops.
+- Driving, testing and backing out each make one attempt. Inspecting, changing the view, reading the help and calling something off leave the expedition as it was.
+- You win exactly when the rover has stood on all three outcrops. Short of that or of giving up, it's stranded exactly when it can't pay for any drive or to back out. An ending is final.
+
+**Sites**
+- The lander and the outcrops are on firm ground, at least 11 steps from one another, and par is at most 125.
+- Every site has all five materials, and each behaves as NOTES.md says.
+- Whether you land by a site's number, retry or go to the next site, you start at the lander with no samples, and with the smallest multiple of 5 that's at least one and a half times par plus 20. Finding par is only tested.
 
 ## What's checked at run time
-Each site is played to a win on its battery before it's offered to you.
+Each site is played to a win on its battery before it's offered to you, and the game panics if that fails. It isn't proved that this never happens, or that the search for a site always ends.
+
+## What the build refuses
+The limits in package.stet keep the game from saving anything. They also keep the modules that draw the map and the panels from making a site out of its number, trying a move on a copy of the expedition, or predicting from samples of their own choosing.
 
 ## What's only tested
-The prices themselves, when wheels sink or spin, how samples are weighted, when the rover is stranded, and par. So are the keys and all that's drawn: that the screen shows the price that's charged, tints each cell by its prediction, says "Out of charge." only at 0, and gives nothing hidden away. Simple bots check that reading the map usually wins, and that a wheel test pays on some sites but not on others.
+- **The keys:** that each makes the move that the screen offers and no other, in the right direction, and that `q` quits from anywhere.
+- **The prices on the screen:** that the DRIVE and TEST panels and the report show what's charged.
+- **The predictions on the screen:** every cell of the map, the KNOWN table, the panel and the inspector are read back at 80 by 24 and compared with a plain model, with up to all 60 samples.
+- **That the screen as a whole gives nothing hidden away.** Two games whose soil differs wherever the samples allow have to draw the same frames, in every view. The battery is the same in both, though in play its size does hint at par.
+- **That the game says "Out of charge." only at 0.**
+- **That par is the cheapest way to win by driving,** against a plain search.
+- **The balance.** Simple bots check that reading the map usually wins, and that a wheel test pays on some sites but not on others.
