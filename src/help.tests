@@ -1,3 +1,4 @@
+import ./fixtures { at }
 import ./player { Player }
 
 test "the whole of the help fits, and no key drives while it's open" {
@@ -14,4 +15,16 @@ test "q quits from the help too" {
   var player = Player.on(["."])
   _ = player.press("?q")
   expect player.session.has_quit()
+}
+
+test "a wheel test is still a test after a look at the help" {
+  var player = Player.on([".T"])
+  expect player.press("t??l").contains("Tested with one wheel")
+  expect player.app.trip.rover.cell == at(0, 0)
+}
+
+test "the inspector's cursor is where it was after a look at the help" {
+  var player = Player.on([".T"])
+  _ = player.press("ijj??l")
+  expect player.app.mode == :inspecting(at(1, 2)) and player.app.trip.rover.charge == 100
 }
