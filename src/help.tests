@@ -1,5 +1,6 @@
-import ./fixtures { at }
-import ./player { Player }
+import ./app { App }
+import ./fixtures { at, under_way }
+import ./player { Key, Player }
 
 test "the whole of the help fits, and no key drives while it's open" {
   var player = Player.on(["."])
@@ -27,4 +28,22 @@ test "the inspector's cursor is where it was after a look at the help" {
   var player = Player.on([".T"])
   _ = player.press("ijj??l")
   expect player.app.mode == :inspecting(at(1, 2)) and player.app.trip.rover.charge == 100
+}
+
+test "a player who reads the help after every key plays the same game as one who never does" (
+  seed: u32,
+  move_count: u8,
+  keys: List<Key>,
+  closes_with_escape: Bool,
+) {
+  start = App.new(7, under_way(seed, move_count))
+  var player = Player.new(start), reader = Player.new(start)
+  close = if closes_with_escape { Key.escape } else { Key.help }
+  for key in keys.first_items(20) {
+    if key is :help { continue }
+    _ = reader.frame(key.typed)
+    expect reader.press("?").contains("How to play")
+    expect reader.frame(close.typed).runs() == player.frame(key.typed).runs()
+    expect reader.app == player.app
+  }
 }
