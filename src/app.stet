@@ -15,8 +15,8 @@ pub type News = landed | moved(Report, Forecast?) | reached_outcrop(Report) | re
 // What the map shows: the predictions, the bare ground, or at the end the real slip.
 pub type Layer = hazards | camera | truth
 
-// What a direction key does.
-pub type Mode = driving | testing | inspecting(Cell) | giving_up | reading_help
+// What a direction key does. The help holds the mode that it goes back to.
+pub type Mode = driving | testing | inspecting(Cell) | giving_up | reading_help(Mode)
 
 // What the player may know once the expedition is over.
 pub data Debrief { outcome: Outcome, site: Site, par: Route? }
@@ -75,7 +75,11 @@ pub fn App.begin_test(edit self) { @mode = :testing }
 
 pub fn App.inspect(edit self) { @mode = :inspecting(@trip.rover.cell) }
 
-pub fn App.show_help(edit self) { @mode = :reading_help }
+pub fn App.show_help(edit self) { @mode = :reading_help(@mode) }
+
+pub fn App.close_help(edit self) {
+  if @mode is :reading_help(before) { @mode = before }
+}
 
 pub fn App.offer_to_give_up(edit self) { @mode = :giving_up }
 
@@ -111,14 +115,14 @@ pub fn App.steer(edit self, direction: Direction) {
   claim @trip == match old @mode {
     :driving => after_move(old @trip, :drive(direction))
     :testing => after_move(old @trip, :test_wheel(direction))
-    :inspecting(_) | :giving_up | :reading_help => old @trip
+    :inspecting(_) | :giving_up | :reading_help(_) => old @trip
   }
 
   match @mode {
     :driving => @attempt(:drive(direction))
     :testing => @attempt(:test_wheel(direction))
     :inspecting(cursor) => @mode = :inspecting(cursor.toward(direction) else cursor)
-    :giving_up | :reading_help => {}
+    :giving_up | :reading_help(_) => {}
   }
 }
 

@@ -26,10 +26,10 @@ pub fn show(edit app: App) {
     ui.spacer()
   }))
 
-  if app.mode is :reading_help {
+  if app.mode is :reading_help(_) {
     ui.dialog("help", "How to play", width: :at_most(max_width), () => {
       help.draw()
-      if ui.is_pressed(:char('?')) or ui.is_pressed(:escape) { app.cancel() }
+      if ui.is_pressed(:char('?')) or ui.is_pressed(:escape) { app.close_help() }
       if ui.is_pressed(:char('q')) { ui.quit() }
     })
   }
@@ -76,7 +76,7 @@ fn handle_keys(edit app: App) {
       if ui.is_pressed(:char('y')) { app.give_up() }
       if ui.is_pressed(:char('n')) { app.cancel() }
     }
-    :reading_help => return
+    :reading_help(_) => return
   }
 
   if ui.is_pressed(:char('?')) { app.show_help() }
@@ -132,7 +132,7 @@ fn key_line(app: App) -> List<Run> {
       ("a", "give up"),
     ]
     :giving_up => [("y", "yes"), ("n", "no")]
-    :reading_help => []
+    :reading_help(_) => []
     :testing => [("←↑↓→", "test"), ("t", "cancel")]
     :inspecting(_) => [("←↑↓→", "look"), ("i", "done"), ("v", "view")]
   }
