@@ -121,3 +121,9 @@ test "q quits at once, whatever the player is doing" {
   _ = player.press("q")
   expect player.session.has_quit()
 }
+
+test "a long site number shows whole, and so does the next" {
+  var player = Player.new(App.at_site(1_799_366_400))
+  expect player.press().contains(" site 1799366400\n")
+  expect player.press("ayn").contains(" site 1799366401\n")
+}
