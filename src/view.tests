@@ -127,3 +127,14 @@ test "a long site number shows whole, and so does the next" {
   expect player.press().contains(" site 1799366400\n")
   expect player.press("ayn").contains(" site 1799366401\n")
 }
+
+test "the top line shows the charge, the outcrops and the site, for a number of any length" {
+  digits = each(1..=20)
+  number = "1".repeat(digits).to_u64() else panic("a u64 has up to 20 digits")
+  var player = Player.new(App.new(number, Expedition.new(site_of([]), 210)), (each(80, 200), 24))
+  screen = player.press()
+  top = screen.lines()[0].trim()
+  expect top.starts_with("Charge 210 ") and top.contains("Outcrops [1][2][3]")
+  expect top.ends_with(" site {number}")
+  if digits <= 8 { expect top.contains("TRUST THE WHEELS") }
+}
