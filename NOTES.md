@@ -29,4 +29,5 @@ SPEC.md is a short brief, so these were decided here.
 - The rover is stranded when it can't pay for any drive or to back out, even if it could still pay for a test.
 - A stranded rover's last report ends with "Out of charge." at 0, and "Charge too low." with any more. That line and the caption under it show whole at 80 by 24, so the one report that wouldn't fit, of a spin at a trap for 100 or more, drops its comma.
 - Closing the help goes back to whatever it interrupted, such as a wheel test or an inspection.
+- The top line leaves out the game's title if that would cut the site's number short.
 - A retry forgets every sample. Nothing is saved, and `q` quits at once.

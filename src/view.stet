@@ -21,8 +21,9 @@ const battery_cells = 16
 pub fn show(edit app: App) {
   handle_keys(edit app)
   ui.with_size((columns, rows) => ui.row(() => {
+    width = min(columns, max_width)
     ui.spacer()
-    ui.column(width: :fixed(min(columns, max_width)), () => draw(app, rows))
+    ui.column(width: :fixed(width), () => draw(app, width, rows))
     ui.spacer()
   }))
 
@@ -92,8 +93,8 @@ fn handle_directions(edit app: App) {
   }
 }
 
-fn draw(app: App, rows: Int) {
-  ui.column(height: :fixed(2), () => ui.styled_text(header(app), wraps: false))
+fn draw(app: App, width: Int, rows: Int) {
+  ui.column(height: :fixed(2), () => ui.styled_text(header(app, width), wraps: false))
   ui.row(height: :fixed((rows - 7).clamp(0, grid.rows)), gap: 1, () => {
     ui.canvas((edit frame) => chart.draw(edit frame, app))
     ui.column(width: :fixed(sidebar.width), padding: (1, 0), () => side_panel(app))
@@ -140,7 +141,7 @@ fn key_line(app: App) -> List<Run> {
   (keys + [("?", "help"), ("q", "quit")]).flat_map(((key, action)) => legend.entry(key, action))
 }
 
-fn header(app: App) -> List<Run> {
+fn header(app: App, width: Int) -> List<Run> {
   trip = app.trip
   filled = if trip.battery == 0 {
     0
@@ -164,7 +165,10 @@ fn header(app: App) -> List<Run> {
     Run { text: "  Outcrops " },
   ]
   for index, is_reached in trip.reached { runs.append(tiles.outcrop(index, is_reached)) }
-  runs.push(Run { text: "   TRUST THE WHEELS", style: Style { bold: true } })
-  runs.push(Run { text: " site {app.site_number}", style: Style { dim: true } })
-  runs
+
+  // The title makes way for a long number, which the player needs to come back to the site.
+  title = Run { text: "   TRUST THE WHEELS", style: Style { bold: true } }
+  number = Run { text: " site {app.site_number}", style: Style { dim: true } }
+  titled = runs + [title, number]
+  if titled.sum(run => tui.display_width(run.text)) <= width { titled } else { runs + [number] }
 }
