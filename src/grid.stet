@@ -18,6 +18,22 @@ pub table Direction | across: Int | down: Int {
 pub fn Cell.toward(self, direction: Direction) -> Cell? {
   claim if result is some(next) { next.steps_to(self) == 1 }
 
+  // A step goes the way that it says, and only the edge stops it.
+  claim match result {
+    some(next) => match direction {
+      :north => next.row == @row - 1
+      :south => next.row == @row + 1
+      :west => next.column == @column - 1
+      :east => next.column == @column + 1
+    }
+    none => match direction {
+      :north => @row == 0
+      :south => @row == rows - 1
+      :west => @column == 0
+      :east => @column == columns - 1
+    }
+  }
+
   column = try Column.of(@column + direction.across)
   row = try Row.of(@row + direction.down)
   Cell { column, row }
