@@ -55,6 +55,11 @@ pub fn predict(samples: [Sample], look: Look) -> Forecast? {
     }
   }
 
+  // No sample is counted twice.
+  claim if result is some(forecast) and not forecast.is_measured {
+    forecast.evidence.size == samples.count(sample => resembles(sample.look, look))
+  }
+
   // The map is never more hopeful than all of its evidence, or more fearful.
   claim if result is some(forecast) { is_within(forecast.slip, forecast.evidence) }
 
