@@ -135,6 +135,13 @@ pub fn App.back_out(edit self) {
 fn App.attempt(edit self, move: Move) {
   claim @trip == after_move(old @trip, move)
 
+  // Every move is reported, and a refusal gives its real reason.
+  claim match (old @trip).refusal_of(move) {
+    some(reason) => @news == :refused(reason)
+    none if @trip.reached == old @trip.reached => @news is :moved(_, _)
+    none => @news is :reached_outcrop(_)
+  }
+
   // The report that's shown is of this move, and the ending follows at once.
   claim if @news is :moved(report, _) | :reached_outcrop(report) {
     rules.is_move(@trip.hidden_site(), old @trip.rover, move, report, @trip.rover)

@@ -132,6 +132,15 @@ pub fn Expedition.forecast_for(self, look: Look) -> Forecast? {
   forecast.predict(@samples, look)
 }
 
+// Why the move can't be attempted, or none if it can.
+pub spec fn Expedition.refusal_of(self, move: Move) -> Refusal? {
+  if @outcome() is not none { return :expedition_over }
+  match @quote(move) {
+    some(quote) => if quote.price > @rover.charge { :too_little_charge } else { none }
+    none => if move is :back_out { :no_tracks } else { :off_the_map }
+  }
+}
+
 pub fn Expedition.attempt(edit self, move: Move) -> Report {
   // While the expedition goes on, any move that can be paid for is attempted at its stated price.
   claim succeeds
@@ -143,6 +152,7 @@ pub fn Expedition.attempt(edit self, move: Move) -> Report {
   }
 
   claim if fails { identical(self, old self) }
+  claim if fails Refusal(reason) { (old self).refusal_of(move) == some(reason) }
 
   claim if succeeds { rules.is_move(@site, old @rover, move, result, @rover) }
 

@@ -54,6 +54,7 @@ test "each move reports its slip and its price" {
 test "a move that's refused says why, and costs nothing" {
   var player = Player.on([".^"], 3)
   expect player.press("k").contains("edge of the map")
+  expect player.press("b").contains("no tracks to back out along")
   expect player.press("l").contains("isn't enough charge")
   expect player.press().contains("Charge   3")
 }
