@@ -1,4 +1,5 @@
 // How one cell of the map is drawn.
+import colors
 import extra/tui { Run, Style }
 import ./forecast { Rating }
 import ./slip { Footing }
@@ -167,6 +168,19 @@ test "each rating has a tint of its own, even with 256 colors" {
     rating => tui.format_runs([Run { text: "x", style: caption_style(rating) }], :ansi256)
   )
   expect Set.of(codes).size == 7
+}
+
+test "the map keeps the colors of the ground apart, and visible on any tint, even with 16 colors" {
+  palette: colors.ColorSupport = each(:ansi16, :ansi256)
+  ground = each(Footing.all)
+  rating = each(Rating.unknown, :estimated(ground), :measured(ground))
+  var shades: List<tui.Color> = [tint(rating)]
+  for color in Color.all {
+    shades.push(rated(Look { color, ripple: :smooth, slope: :flat }, rating)[0].style.color)
+  }
+
+  codes = shades.map(color => tui.format_runs([Run { text: "x", style: Style { color } }], palette))
+  expect Set.of(codes).size == 6
 }
 
 test "firm is green, soft is amber and a trap is red, and an estimate is fainter" {
