@@ -19,7 +19,7 @@ It's best on a terminal of at least 80 by 24, with 256 colors or more.
 | `r`, `n` | After an ending, retry the site or go to the next. |
 | `?`, `q` | Read how to play, or quit. |
 
-Green is firm, amber `+` is soft and red `!` is a trap. A strong tint was measured, a faint one is an estimate, and `?` is unknown.
+Green is firm, amber `+` is soft and red `!` is a trap. A strong tint was measured, a faint one is an estimate, and `?` is unknown. The legend under the map shows each tint as your terminal draws it: with 256 colors, measured firm ground is teal. With fewer, an estimate can look like a measurement, so go by the panel, where its slip has a `~`.
 
 ## What's proved
 The proofs stop short of the terminal. They cover the game from the action that a key asks for to the prices, reports and predictions that the screen is given.
@@ -27,12 +27,12 @@ The proofs stop short of the terminal. They cover the game from the action that 
 **The map**
 - A prediction depends only on the scenery and the samples. Every sample is a true measurement of ground that a wheel touched, and the first of each look is kept for the whole try.
 - Ground is unknown exactly when no sample has its color and is within one step of its ripple and its slope, however many samples there are.
-- An estimate lists every such sample and no other. It's their weighted mean, rounded up, and lies between the lowest and the highest of them. Ground that's called measured slips exactly as predicted.
+- An estimate lists every such sample once, and no other. It's their weighted mean, rounded up, and lies between the lowest and the highest of them. Ground that's called measured slips exactly as predicted.
 - Until the end, the prices, the predictions and the tile that's picked for each cell of the map don't depend on the soil, except through the samples. A move's result depends on the slip of just the cell that it touches.
 
 **Moves**
 - Ground that looks the same slips the same, and nothing but going to the next site changes it.
-- Until the expedition ends, any move that the battery can pay for is attempted, and costs exactly its quoted price. A refused move changes nothing in the expedition.
+- Until the expedition ends, any move that the battery can pay for is attempted, and costs exactly its quoted price. Every move is reported. A refused one changes nothing in the expedition, and gives its real reason.
 - The prices, and when and how far the wheels sink or spin, are as NOTES.md gives them.
 - A spin leaves the rover where it was, and deeper. Backing out frees it, and takes it one step back along its tracks if it has any.
 - Driving, testing and backing out each make one attempt. Inspecting, changing the view, reading the help and calling something off leave the expedition as it was.
@@ -40,19 +40,20 @@ The proofs stop short of the terminal. They cover the game from the action that 
 
 **Sites**
 - The lander and the outcrops are on firm ground, at least 11 steps from one another, and par is at most 125.
-- Every site has all five materials, and each behaves as NOTES.md says.
+- Every site deals all five materials to the five colors, and each behaves as NOTES.md says. That every color is on the map is only tested.
 - Whether you land by a site's number, retry or go to the next site, you start at the lander with no samples, and with the smallest multiple of 5 that's at least one and a half times par plus 20. Finding par is only tested.
 
 ## What's checked at run time
 Each site is played to a win on its battery before it's offered to you, and the game panics if that fails. It isn't proved that this never happens, or that the search for a site always ends.
 
 ## What the build refuses
-The limits in package.stet keep the game from saving anything. They also keep the modules that draw the map and the panels from making a site out of its number, trying a move on a copy of the expedition, or predicting from samples of their own choosing.
+The limits in package.stet keep the game from saving anything. They also keep the modules that draw the map and the panels from making a site out of its number, trying a move on a copy of the expedition, or predicting from samples of their own choosing. The exception is src/view.stet, which handles the keys as well as the layout, and so could try a move or give up on a copy. Only tests would catch that.
 
 ## What's only tested
-- **The keys:** that each makes the move that the screen offers and no other, in the right direction, and that `q` quits from anywhere.
+- **The keys:** that each makes the move that the screen offers and no other, in the right direction, that the help goes back to what it interrupted, and that `q` quits from anywhere.
 - **The prices on the screen:** that the DRIVE and TEST panels and the report show what's charged.
 - **The predictions on the screen:** every cell of the map, the KNOWN table, the panel and the inspector are read back at 80 by 24 and compared with a plain model, with up to all 60 samples.
+- **That the ground's five colors stay apart** with 16 colors or 256, and that a site's whole number shows at 80 columns.
 - **That the screen as a whole gives nothing hidden away.** Two games whose soil differs wherever the samples allow have to draw the same frames, in every view. The battery is the same in both, though in play its size does hint at par.
 - **That the game says "Out of charge." only at 0.**
 - **That par is the cheapest way to win by driving,** against a plain search.

@@ -68,7 +68,7 @@ pub fn tint(rating: Rating) -> tui.Color {
   }
 }
 
-// Says the same as the tint, without color.
+// Gives the footing without color. Only the tint tells an estimate from a measurement.
 pub fn mark(rating: Rating) -> Str {
   match rating {
     :unknown => "?"
