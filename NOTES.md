@@ -2,12 +2,8 @@
 
 ## Open questions
 SPEC.md is a short brief, so these were decided here.
-- **What is a move's "stated" cost?** It's taken to be the price on the screen before the key is pressed. So a price depends only on what's visible, and bad ground drains the battery by sinking the rover, which raises the price of the next move.
-- **What does the fixed relationship relate?** Slip is taken to depend on color, ripple and slope alone, with no noise. Two cells that look the same slip the same, so the risk is in ground that looks only similar.
 - **Must the map work with fewer than 256 colors?** It's taken not to. With 16, estimated soft ground and traps have the tints of measured ones. With none, so does firm ground, only the camera and the inspector give a cell's color, and par's route hides the mark of any trap that it crosses. The alternative is to give estimates marks of their own.
 - **Must it work below 80 by 24?** It plays on, and cuts what doesn't fit. The map scrolls with no sign that there's more, so an outcrop can be out of sight at 80 by 23. Under 23 rows the inspector can lose samples, and under 14 the price of backing out is hidden but still charged. The alternative is to stop and ask for a larger window.
-- **Should par count backing out?** It doesn't, and backing out pays nothing for slopes, so par can be beaten on over a third of sites. Counting it would shrink many of those sites' batteries.
-- **May the battery hint at the hidden ground?** By rule 7 it narrows par to three or four values, though no prediction uses it. The alternative is one battery for every site.
 - **Should a refused wheel test stay a test?** It doesn't: after `t` and a step off the map, the DRIVE panel is back and the next direction drives. The alternative is to ask "Test which way?" again.
 
 ## What must always hold
@@ -21,6 +17,8 @@ SPEC.md is a short brief, so these were decided here.
 8. **The game says that I'm out of charge only when my charge is 0.**
 
 ## Other rules
+- A move's stated cost is the price on the screen before the key is pressed.
+- Slip depends on the look alone (color, ripple and slope), with no noise.
 - Slip under 30% is firm, from 30% is soft, and from 60% is a trap.
 - A drive costs 2, plus 1 onto tilted ground or 2 onto steep, plus 2 for each level that the wheels are sunk. Backing out costs 2, plus 2 for each level. A wheel test costs 2.
 - Driving onto firm ground frees the wheels. Soft ground sinks them by 1 level, and a trap by 3. Testing a trap sinks them by 1.
@@ -31,7 +29,7 @@ SPEC.md is a short brief, so these were decided here.
 - An estimate is a weighted mean, rounded up. A sample that differs in both ripple and slope counts half as much as one that differs in just one.
 - Each site deals five materials to the five colors: bedrock is always firm, sand softens as its ripples grow, dust softens as they shrink, crust hides a trap where it's rippled, and scree gives way on slopes.
 - The lander and the outcrops stand on firm ground, at least 11 steps from one another. Outcrops can be reached in any order.
-- Par is the cheapest way to win by driving alone, with the ground known, so backing out can beat it. It's at most 125.
+- Par is the cheapest way to win by driving alone, with the ground known, so backing out can beat it. It's at most 125, and the battery's size may hint at it.
 - The rover is stranded when it can't pay for any drive or to back out, even if it could still pay for a test.
 - A stranded rover's last report ends with "Out of charge." at 0, and "Charge too low." with any more. That line and the caption under it show whole at 80 by 24, so the one report that wouldn't fit, of a spin at a trap for 100 or more, drops its comma.
 - Closing the help goes back to whatever it interrupted, such as a wheel test or an inspection.
