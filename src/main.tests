@@ -63,3 +63,43 @@ test "a site that isn't a whole number is refused" {
   Env.arguments = [each("-1", "mars", "18446744073709551616")]
   expect main() == 2
 }
+
+const leave_full_screen = "\x1b[?1049l"
+
+// Returns what the game showed just before it put the terminal back.
+fn last_screen(columns: tui.Dimension, rows: tui.Dimension) -> Text {
+  var screen = tui.Pane.new(columns, rows, 0)
+  _ = screen.push(Stdout.out.cut_bytes(leave_full_screen).0)
+  screen.frame(0).text()
+}
+
+test "in a window that's too small, q and Ctrl-C quit as usual, and even Ctrl-Z is dropped" {
+  run_as_written()
+  (columns, rows) = each((79, 24), (80, 22))
+  (key, exit_code) = each(("q", 0), ("\x03", 130))
+  Terminal.columns = columns
+  Terminal.rows = rows
+  Stdin.after(1s, "\x1a")
+  Stdin.after(2s, key)
+  expect main() == exit_code and Terminal.mode is :normal
+  expect last_screen(columns, rows).trim() == "Enlarge the window to 80 by 23, or press q to quit."
+
+  // Suspending would have put the terminal back a second time.
+  expect Stdout.out.utf8_lossy().count(leave_full_screen) == 1
+}
+
+test "keys that were typed in a small window aren't saved up for when it grows" {
+  run_as_written()
+  Env.arguments = ["4217"]
+  Stdin.after(1s, "lllljt")
+  Terminal.after(2s, 80, 13)
+  Signals.after(2s, :winch)
+  Stdin.after(3s, "bl\x1bay")
+  Terminal.after(4s, 80, 24)
+  Signals.after(4s, :winch)
+  Stdin.after(5s, "q")
+  expect main() == 0
+
+  screen = last_screen(80, 24)
+  expect screen.starts_with("Charge 115") and screen.contains("TEST     COST")
+}

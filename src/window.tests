@@ -1,6 +1,7 @@
 // The game in windows of every size.
 import ./app { App }
-import ./player { Player }
+import ./fixtures { under_way }
+import ./player { Key, Player }
 
 const notice = "Enlarge the window to 80 by 23, or press q to quit."
 
@@ -34,4 +35,92 @@ test "backing out isn't charged while the window is too small for its price" {
   screen = player.press("b")
   expect screen.contains("Backed out, for 12 charge.") and screen.starts_with("Charge 103")
   expect screen.contains("DRIVE    COST")
+}
+
+// The keys that lead to each thing that the player can be doing.
+const openings: List<Text> = ["", "v", "t", "ijl", "a", "?", "t?", "a?", "ay", "ayi", "ay?"]
+
+// Returns the lines that aren't blank, without their margins.
+fn content(screen: Str) -> List<Text> {
+  screen.lines().filter(line => not line.is_blank()).map(line => copy line.trim())
+}
+
+test "a window of any size shows the whole game, or else only as much of the notice as fits" {
+  start = App.new(7, under_way(0, 10))
+  var usual = Player.new(start)
+  whole = content(usual.press())
+  for columns in 0..=84 {
+    for rows in 0..=26 {
+      var player = Player.new(start, (columns, rows))
+      screen = player.press()
+      if columns >= 80 and rows >= 23 {
+        expect content(screen) == whole
+      } else if columns >= "Enlarge".size {
+        expect content(screen) == wrapped_notice(columns).first_items(rows)
+      } else {
+        expect notice.replace(" ", "").starts_with(screen.words().list().join(""))
+      }
+    }
+  }
+}
+
+fn wrapped_notice(columns: Int) -> List<Text> {
+  var lines = List<Text>()
+  for word in notice.words() {
+    if edit lines.last() is some(line) and line.size + 1 + word.size <= columns {
+      line.add(" {word}")
+    } else {
+      lines.push(word)
+    }
+  }
+
+  lines
+}
+
+test "23 rows show all that 24 do, at any point in any game" (seed: u32, keys: List<Key>) {
+  start = App.new(7, under_way(seed, 40))
+  for opening in openings {
+    var usual = Player.new(start), short = Player.new(start, (80, 23))
+    for typed in [opening] + keys.first_items(4).map(key => copy key.typed) {
+      whole = usual.frame(typed).runs()
+      expect short.frame(typed).runs() == whole[..1] + whole[2..]
+    }
+  }
+}
+
+type TooNarrow = Int where 0 <= it < 80
+type TooShort = Int where 0 <= it < 23
+
+// The keys follow each resize at once, with no frame drawn in between.
+test "no key changes the game while the window is too small, and then play goes on" (
+  seed: u32,
+  columns: TooNarrow,
+  rows: TooShort,
+  next: Key,
+) {
+  start = App.new(7, under_way(seed, 10))
+  size: (Int, Int) = each((columns, 24), (80, rows), (columns, rows))
+  for opening in openings {
+    var usual = Player.new(start), player = Player.new(start)
+    _ = usual.frame(opening)
+    _ = player.frame(opening)
+
+    player.session.resize(size)
+    for typed in [next.typed, "r", "n"] + Key.all.map(key => key.typed) {
+      _ = player.frame(typed)
+      expect player.app == usual.app and not player.session.has_quit()
+    }
+
+    player.session.resize((80, 24))
+    expect player.frame(next.typed).runs() == usual.frame(next.typed).runs()
+  }
+}
+
+test "the notice stands alone, and q quits from it, whatever the player was doing" {
+  var player = Player.on([".TT"])
+  _ = player.frame(each(openings))
+  player.session.resize(each((79, 24), (80, 22)))
+  expect player.press().trim() == notice
+  _ = player.frame("q")
+  expect player.session.has_quit()
 }
