@@ -6,7 +6,7 @@ Drive a Mars rover to three outcrops before its battery runs out. You can see ea
     tmp/main          # lands at a random site
     tmp/main 4217     # lands at site 4217, which is always the same
 
-It's best on a terminal of at least 80 by 24, with 256 colors or more.
+It needs a window of at least 80 by 23, and is best with 256 colors or more. In a smaller window it asks you to enlarge it, and the game waits just as it was.
 
 | Key | What it does |
 |-|-|
@@ -51,6 +51,7 @@ The limits in package.stet keep the game from saving anything. They also keep th
 
 ## What's only tested
 - **The keys:** that each makes the move that the screen offers and no other, in the right direction, that the help goes back to what it interrupted, and that `q` quits from anywhere.
+- **The window:** that every size shows the whole game or only the notice, that 23 rows show all that 24 do, and that no key changes the game while the window is too small.
 - **The prices on the screen:** that the DRIVE and TEST panels and the report show what's charged.
 - **The predictions on the screen:** every cell of the map, the KNOWN table, the panel and the inspector are read back at 80 by 24 and compared with a plain model, with up to all 60 samples.
 - **That the ground's five colors stay apart** with 16 colors or 256, and that a site's whole number shows at 80 columns.

@@ -5,7 +5,7 @@ import ./forecast { Forecast }
 import ./rover { Refusal, Report }
 import ./slip { Footing, Slip, footing }
 
-// The room for a line on a terminal of 80 by 24.
+// The room for a line on the screen.
 const line_width = 80
 
 pub fn latest(app: App) -> Text {

@@ -14,26 +14,42 @@ import ./notebook
 import ./sidebar
 import ./tiles
 
-const max_width = 80
+// The game takes up this much of the window, and is never drawn in part.
+const width = 80
+const min_rows = 23
+
 const battery_cells = 16
 
 // This runs again after every key, so it changes the state only inside `ui.is_pressed`.
 pub fn show(edit app: App) {
-  handle_keys(edit app)
-  ui.with_size((columns, rows) => ui.row(() => {
-    width = min(columns, max_width)
-    ui.spacer()
-    ui.column(width: :fixed(width), () => draw(app, width, rows))
-    ui.spacer()
-  }))
+  if ui.is_pressed(:char('q')) { ui.quit() }
+  ui.with_size((columns, rows) => {
+    if columns < width or rows < min_rows { ask_for_room() } else { play(edit app, rows) }
+  })
+}
 
-  if app.mode is :reading_help(_) {
-    ui.dialog("help", "How to play", width: :at_most(max_width), () => {
-      help.draw()
-      if ui.is_pressed(:char('?')) or ui.is_pressed(:escape) { app.close_help() }
-      if ui.is_pressed(:char('q')) { ui.quit() }
-    })
-  }
+// This isn't given the App, so no key can change the game.
+fn ask_for_room() {
+  ui.intercept_keys(event => event is not :key(:char('q'), :plain) | :key(:char('c'), :ctrl))
+
+  // Where this doesn't all fit, `ui.text` would give up some of it for an ellipsis.
+  notice = Run { text: "Enlarge the window to {width} by {min_rows}, or press q to quit." }
+  ui.canvas((edit frame) => {
+    for row, line in tui.wrap([notice], frame.columns) { frame.put_row(0, row, line) }
+  })
+}
+
+fn play(edit app: App, rows: Int) {
+  handle_keys(edit app)
+  ui.row(() => {
+    ui.spacer()
+    ui.column(
+      width: :fixed(width),
+      style: Style { dim: app.mode is :reading_help(_) },
+      () => draw(app, rows),
+    )
+    ui.spacer()
+  })
 }
 
 table arrow(direction: Direction) -> tui.Key {
@@ -77,13 +93,15 @@ fn handle_keys(edit app: App) {
       if ui.is_pressed(:char('y')) { app.give_up() }
       if ui.is_pressed(:char('n')) { app.cancel() }
     }
-    :reading_help(_) => return
+    :reading_help(_) => {
+      if ui.is_pressed(:char('?')) or ui.is_pressed(:escape) { app.close_help() }
+      return
+    }
   }
 
   if ui.is_pressed(:char('?')) { app.show_help() }
   if ui.is_pressed(:escape) { app.cancel() }
   if ui.is_pressed(:char('v')) { app.switch_layer() }
-  if ui.is_pressed(:char('q')) { ui.quit() }
 }
 
 fn handle_directions(edit app: App) {
@@ -93,9 +111,19 @@ fn handle_directions(edit app: App) {
   }
 }
 
-fn draw(app: App, width: Int, rows: Int) {
-  ui.column(height: :fixed(2), () => ui.styled_text(header(app, width), wraps: false))
-  ui.row(height: :fixed((rows - 7).clamp(0, grid.rows)), gap: 1, () => {
+fn draw(app: App, rows: Int) {
+  ui.styled_text(header(app), wraps: false)
+  has_spare_row = rows > min_rows
+  if has_spare_row { ui.label("") }
+
+  // In the center of the shortest window, the help would cover a line of the message.
+  if app.mode is :reading_help(_) {
+    ui.overlay(if has_spare_row { :center } else { :below }, width: :fixed(width), () => {
+      ui.panel("How to play", padding: (1, 0), border_style: ui.theme().focus, help.draw)
+    })
+  }
+
+  ui.row(height: :fixed(grid.rows), gap: 1, () => {
     ui.canvas((edit frame) => chart.draw(edit frame, app))
     ui.column(width: :fixed(sidebar.width), padding: (1, 0), () => side_panel(app))
   })
@@ -141,7 +169,7 @@ fn key_line(app: App) -> List<Run> {
   (keys + [("?", "help"), ("q", "quit")]).flat_map(((key, action)) => legend.entry(key, action))
 }
 
-fn header(app: App, width: Int) -> List<Run> {
+fn header(app: App) -> List<Run> {
   trip = app.trip
   filled = if trip.battery == 0 {
     0

@@ -65,12 +65,6 @@ test "an outcrop is ticked off once it's reached" {
   expect player.press().contains("Outcrops [1][✓][3]")
 }
 
-test "on a small terminal, the map follows the rover" {
-  var player = Player.on(["."])
-  player.session.resize((44, 14))
-  expect player.press("l".repeat(16) + "j".repeat(15)).contains("o■o")
-}
-
 test "the screen can be drawn at any size" (columns: u8, rows: u8) {
   var player = Player.on(["."])
   player.session.resize((columns, rows))
@@ -103,7 +97,7 @@ test "nothing on the screen gives away ground that the rover hasn't touched" (ke
 
 test "any keys at any size keep the game in order" (choices: List<u8>, columns: u8, rows: u8) {
   var player = Player.on([".s1T", "T2.s", "3TT/"], 30)
-  player.session.resize((columns % 100, rows % 30))
+  player.session.resize(each((columns % 100, rows % 30), (80 + columns % 20, 23 + rows % 7)))
   _ = player.frame()
   for choice in choices.first_items(20) {
     events = player.session.active_events()
