@@ -110,6 +110,13 @@ pub fn App.next_site(edit self) {
 
 pub fn App.cancel(edit self) { @mode = :driving }
 
+// Whether an attempt at the move has left the keys as it should. A refusal changes nothing but the
+// message, so the next key does what it would have done. Any other move ends a wheel test.
+spec fn App.is_ready_after(self, before: App, move: Move) -> Bool {
+  if before.trip.refusal_of(move) is none { return @mode is :driving }
+  identical(self, App { ..before, news: @news })
+}
+
 pub fn App.steer(edit self, direction: Direction) {
   // A key makes one attempt, at the move that the mode stands for.
   claim @trip == match old @mode {
@@ -117,6 +124,9 @@ pub fn App.steer(edit self, direction: Direction) {
     :testing => after_move(old @trip, :test_wheel(direction))
     :inspecting(_) | :giving_up | :reading_help(_) => old @trip
   }
+
+  claim if old @mode is :driving { @is_ready_after(old self, :drive(direction)) }
+  claim if old @mode is :testing { @is_ready_after(old self, :test_wheel(direction)) }
 
   match @mode {
     :driving => @attempt(:drive(direction))
@@ -128,12 +138,14 @@ pub fn App.steer(edit self, direction: Direction) {
 
 pub fn App.back_out(edit self) {
   claim @trip == after_move(old @trip, :back_out)
+  claim @is_ready_after(old self, :back_out)
 
   @attempt(:back_out)
 }
 
 fn App.attempt(edit self, move: Move) {
   claim @trip == after_move(old @trip, move)
+  claim @is_ready_after(old self, move)
 
   // Every move is reported, and a refusal gives its real reason.
   claim match (old @trip).refusal_of(move) {

@@ -1,6 +1,6 @@
 // What a refused move leaves on the screen, and what the next key does.
 import ./app { App }
-import ./player { Player }
+import ./player { Key, Player }
 
 fn message(screen: Str) -> Text { screen.lines()[21..23].join("\n") }
 
@@ -24,4 +24,33 @@ test "a refused b doesn't end a test, and the next test has its usual prompt" {
   expect message(screen) == "There are no tracks to back out along.\nTest which way?"
   expect player.press("t").contains("DRIVE    COST")
   expect message(player.press("t")).starts_with("Test which way? One wheel measures the ground")
+}
+
+// In the lander's corner, these are refused whenever the panel has a dash for them.
+table Blunder | key: Str | row: Str        | reason: Str {
+  north       | "k"      | "↑ north     -" | "That's the edge of the map."
+  west        | "h"      | "← west      -" | "That's the edge of the map."
+  back_out    | "b"      | "b back out  -" | "There are no tracks to back out along."
+}
+
+test "a player who tries every refused move sees only other messages than one who never does" (
+  keys: List<Key>,
+) {
+  var player = Player.on([".sT", "T/s"]), blunderer = Player.on([".sT", "T/s"])
+  for key in [each(Key.t, :escape)] + keys.first_items(20) {
+    usual = player.press(key.typed)
+    var screen = blunderer.press(key.typed)
+    is_testing = usual.contains("←↑↓→ test")
+    if is_testing and key is :t { expect screen == usual }
+    if not is_testing and not usual.contains("←↑↓→ drive") { continue }
+
+    for blunder in Blunder.all.filter(blunder => usual.contains(blunder.row)) {
+      screen = blunderer.press(blunder.key)
+      expect message(screen)
+        == "{blunder.reason}\n{if is_testing { "Test which way?" } else { "" }}"
+      expect blunderer.press("??") == screen
+    }
+
+    expect screen.replace(message(screen), message(usual)) == usual
+  }
 }
