@@ -3,7 +3,6 @@
 ## Open questions
 SPEC.md is a short brief, so these were decided here.
 - **Must the map work with fewer than 256 colors?** It's taken not to. With 16, estimated soft ground and traps have the tints of measured ones. With none, so does firm ground, only the camera and the inspector give a cell's color, and par's route hides the mark of any trap that it crosses. The alternative is to give estimates marks of their own.
-- **Should a refused wheel test stay a test?** It doesn't: after `t` and a step off the map, the DRIVE panel is back and the next direction drives. The alternative is to ask "Test which way?" again.
 
 ## What must always hold
 1. **The map never cheats.** A prediction comes only from measurements that my rover has made, and it can show me all of those behind it.
@@ -15,6 +14,7 @@ SPEC.md is a short brief, so these were decided here.
 7. **I land with my whole battery.** At every site, however I get there, it's the smallest multiple of 5 that's at least one and a half times par plus 20.
 8. **The game says that I'm out of charge only when my charge is 0.**
 9. **While the window is too small, no key changes the game.**
+10. **A refused move changes nothing but the message,** not even what my next key does.
 
 ## Other rules
 - A move's stated cost is the price on the screen before the key is pressed.
@@ -32,6 +32,7 @@ SPEC.md is a short brief, so these were decided here.
 - Par is the cheapest way to win by driving alone, with the ground known, so backing out can beat it. It's at most 125, and the battery's size may hint at it.
 - The rover is stranded when it can't pay for any drive or to back out, even if it could still pay for a test.
 - A stranded rover's last report ends with "Out of charge." at 0, and "Charge too low." with any more. That line and the caption under it show whole, so the one report that wouldn't fit, of a spin at a trap for 100 or more, drops its comma.
+- After a refusal during a wheel test, even of `b`, the message gives the reason and then "Test which way?". A test that's begun afresh has its usual prompt. Any move that isn't refused ends the test.
 - Closing the help goes back to whatever it interrupted, such as a wheel test or an inspection.
 - With 23 rows, the blank line under the top line is left out, and nothing else is, even around the help.
 - Under 80 columns or 23 rows, the screen has only "Enlarge the window to 80 by 23, or press q to quit.", wrapped, as far as it fits. Every key but `q` and Ctrl-C is dropped there, even Ctrl-Z.

@@ -32,7 +32,7 @@ The proofs stop short of the terminal. They cover the game from the action that 
 
 **Moves**
 - Ground that looks the same slips the same, and nothing but going to the next site changes it.
-- Until the expedition ends, any move that the battery can pay for is attempted, and costs exactly its quoted price. Every move is reported. A refused one changes nothing in the expedition, and gives its real reason.
+- Until the expedition ends, any move that the battery can pay for is attempted, and costs exactly its quoted price. Every move is reported. A refused one gives its real reason and changes nothing else, so a wheel test stays a test. Any other move ends the test.
 - The prices, and when and how far the wheels sink or spin, are as NOTES.md gives them.
 - A spin leaves the rover where it was, and deeper. Backing out frees it, and takes it one step back along its tracks if it has any.
 - Driving, testing and backing out each make one attempt. Inspecting, changing the view, reading the help and calling something off leave the expedition as it was.
@@ -50,7 +50,7 @@ Each site is played to a win on its battery before it's offered to you, and the 
 The limits in package.stet keep the game from saving anything. They also keep the modules that draw the map and the panels from making a site out of its number, trying a move on a copy of the expedition, or predicting from samples of their own choosing. The exception is src/view.stet, which handles the keys as well as the layout, and so could try a move or give up on a copy. Only tests would catch that.
 
 ## What's only tested
-- **The keys:** that each makes the move that the screen offers and no other, in the right direction, that the help goes back to what it interrupted, and that `q` quits from anywhere.
+- **The keys:** that each makes the move that the screen offers and no other, in the right direction, that the help goes back to what it interrupted, that a refused test says why and asks again, and that `q` quits from anywhere.
 - **The window:** that every size shows the whole game or only the notice, that 23 rows show all that 24 do, and that no key changes the game while the window is too small.
 - **The prices on the screen:** that the DRIVE and TEST panels and the report show what's charged.
 - **The predictions on the screen:** every cell of the map, the KNOWN table, the panel and the inspector are read back at 80 by 24 and compared with a plain model, with up to all 60 samples.

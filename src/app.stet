@@ -25,6 +25,8 @@ pub type App {
   pub readonly site_number: u64,
   pub readonly trip: Expedition,
   pub readonly news: News = :landed,
+  // Whether the news is from before the latest wheel test began.
+  pub readonly is_old_news: Bool = false,
   pub readonly layer: Layer = :hazards,
   pub readonly mode: Mode = :driving,
   pub readonly debrief: Debrief? = none,
@@ -71,7 +73,10 @@ pub fn App.switch_layer(edit self) {
   }
 }
 
-pub fn App.begin_test(edit self) { @mode = :testing }
+pub fn App.begin_test(edit self) {
+  @mode = :testing
+  @is_old_news = true
+}
 
 pub fn App.inspect(edit self) { @mode = :inspecting(@trip.rover.cell) }
 
@@ -114,7 +119,7 @@ pub fn App.cancel(edit self) { @mode = :driving }
 // message, so the next key does what it would have done. Any other move ends a wheel test.
 spec fn App.is_ready_after(self, before: App, move: Move) -> Bool {
   if before.trip.refusal_of(move) is none { return @mode is :driving }
-  identical(self, App { ..before, news: @news })
+  identical(self, App { ..before, news: @news, is_old_news: false })
 }
 
 pub fn App.steer(edit self, direction: Direction) {
@@ -162,7 +167,7 @@ fn App.attempt(edit self, move: Move) {
   claim if @news is :moved(report, guess) { guess == (old @trip).forecast(report.cell) }
   claim if (old @trip).outcome() is none { (@debrief is none) == (@trip.outcome() is none) }
 
-  @mode = :driving
+  @is_old_news = false
   expected = if @trip.quote(move) is some(quote) { @trip.forecast(quote.cell) } else { none }
   reached_before = @trip.reached
   report = @trip.attempt(move) catch refusal {
@@ -170,6 +175,7 @@ fn App.attempt(edit self, move: Move) {
     return
   }
 
+  @mode = :driving
   @news = if @trip.reached == reached_before {
     :moved(report, expected)
   } else {

@@ -10,6 +10,10 @@ const line_width = 80
 
 pub fn latest(app: App) -> Text {
   if app.mode is :testing {
+    if app.news is :refused(refusal) and not app.is_old_news {
+      return "{of_refusal(refusal)}\nTest which way?"
+    }
+
     return "Test which way? One wheel measures the ground, though a trap will pull it in a little."
   }
 
