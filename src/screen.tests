@@ -74,10 +74,13 @@ table footing_of(slip: Int) -> Footing {
   else    => :trap
 }
 
-table mark_of(ground: Footing) -> Char {
-  :firm => ' '
-  :soft => '+'
-  :trap => '!'
+table mark_of(ground: Footing, is_measured: Bool) -> Char {
+  :firm | true  => ' '
+  :soft | true  => '+'
+  :trap | true  => '!'
+  :firm | false => '.'
+  :soft | false => '±'
+  :trap | false => '*'
 }
 
 fn slip_shown(held: Belief?) -> Text {
@@ -91,7 +94,8 @@ fn shows(glyphs: [Glyph], held: Belief?) -> Bool {
     none => (:unknown, '?')
     some(known) => {
       ground = footing_of(known.slip)
-      (if known.is_measured { :measured(ground) } else { :estimated(ground) }, mark_of(ground))
+      said: Rating = if known.is_measured { :measured(ground) } else { :estimated(ground) }
+      (said, mark_of(ground, known.is_measured))
     }
   }
 
@@ -208,7 +212,7 @@ test "an ending shows the true footing of every cell and every look" (seed: u32)
     // The route's dot takes the place of the mark.
     glyphs = screen.tile(cell)
     ground = footing_of(site.slip(cell))
-    expect glyphs[2].char == if on_route.has(cell) { '•' } else { mark_of(ground) }
+    expect glyphs[2].char == if on_route.has(cell) { '•' } else { mark_of(ground, true) }
     expect glyphs.all(glyph => glyph.style.background == tiles.tint(:measured(ground)))
   }
 

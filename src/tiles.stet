@@ -78,6 +78,11 @@ pub fn mark(rating: Rating) -> Str {
   }
 }
 
+// A mark alone gives the footing, and whether that's measured, estimated or unknown.
+pub proof fn no_two_ratings_share_a_mark(a: Rating, b: Rating) {
+  claim if mark(a) == mark(b) { a == b }
+}
+
 pub fn caption_style(rating: Rating) -> Style {
   Style { color: :rgb(235, 235, 235), background: tint(rating) }
 }
@@ -181,6 +186,15 @@ test "the map keeps the colors of the ground apart, and visible on any tint, eve
 
   codes = shades.map(color => tui.format_runs([Run { text: "x", style: Style { color } }], palette))
   expect Set.of(codes).size == 6
+}
+
+test "a mark takes one column, and is visible on its tint, even with 16 colors" {
+  palette: colors.ColorSupport = each(:ansi16, :ansi256)
+  ground = each(Footing.all)
+  rating = each(Rating.unknown, :estimated(ground), :measured(ground))
+  shades = [mark_style(rating).color, mark_style(rating).background]
+  codes = shades.map(color => tui.format_runs([Run { text: "x", style: Style { color } }], palette))
+  expect codes[0] != codes[1] and tui.display_width(mark(rating)) == 1
 }
 
 test "firm is green, soft is amber and a trap is red, and an estimate is fainter" {
