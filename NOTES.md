@@ -1,8 +1,7 @@
 # Notes
 
 ## Open questions
-SPEC.md is a short brief, so these were decided here.
-- **Must the map work with fewer than 256 colors?** It's taken not to. With 16, estimated soft ground and traps have the tints of measured ones. With none, so does firm ground, only the camera and the inspector give a cell's color, and par's route hides the mark of any trap that it crosses. The alternative is to give estimates marks of their own.
+None.
 
 ## What must always hold
 1. **The map never cheats.** A prediction comes only from measurements that my rover has made, and it can show me all of those behind it.
@@ -15,6 +14,7 @@ SPEC.md is a short brief, so these were decided here.
 8. **The game says that I'm out of charge only when my charge is 0.**
 9. **While the window is too small, no key changes the game.**
 10. **A refused move changes nothing but the message,** not even what my next key does.
+11. **A cell's mark alone tells me whether its ground is measured, estimated or unknown.**
 
 ## Other rules
 - A move's stated cost is the price on the screen before the key is pressed.
@@ -27,6 +27,8 @@ SPEC.md is a short brief, so these were decided here.
 - With no tracks behind it, a sunken rover backs out on the spot.
 - The rover lands with no samples, even of the ground under it. It keeps the first sample of each look.
 - An estimate is a weighted mean, rounded up. A sample that differs in both ripple and slope counts half as much as one that differs in just one.
+- With no colors, only the camera and the inspector give a cell's color.
+- At an ending, par's route covers the marks of the cells that it crosses.
 - Each site deals five materials to the five colors: bedrock is always firm, sand softens as its ripples grow, dust softens as they shrink, crust hides a trap where it's rippled, and scree gives way on slopes.
 - The lander and the outcrops stand on firm ground, at least 11 steps from one another. Outcrops can be reached in any order.
 - Par is the cheapest way to win by driving alone, with the ground known, so backing out can beat it. It's at most 125, and the battery's size may hint at it.

@@ -19,7 +19,14 @@ It needs a window of at least 80 by 23, and is best with 256 colors or more. In 
 | `r`, `n` | After an ending, retry the site or go to the next. |
 | `?`, `q` | Read how to play, or quit. |
 
-Green is firm, amber `+` is soft and red `!` is a trap. A strong tint was measured, a faint one is an estimate, and `?` is unknown. The legend under the map shows each tint as your terminal draws it: with 256 colors, measured firm ground is teal. With fewer, an estimate can look like a measurement, so go by the panel, where its slip has a `~`.
+Each cell ends with a mark, which is the same on every terminal. `?` is unknown, and the true ground at an ending has the measured marks.
+
+| | firm | soft | trap |
+|-|-|-|-|
+| measured | a blank | `+` | `!` |
+| estimated | `.` | `±` | `*` |
+
+The tints say the same: green is firm, amber is soft and red is a trap, and an estimate's is fainter. The legend under the map shows each tint as your terminal draws it: with 256 colors, measured firm ground is teal.
 
 ## What's proved
 The proofs stop short of the terminal. They cover the game from the action that a key asks for to the prices, reports and predictions that the screen is given.
@@ -28,6 +35,7 @@ The proofs stop short of the terminal. They cover the game from the action that 
 - A prediction depends only on the scenery and the samples. Every sample is a true measurement of ground that a wheel touched, and the first of each look is kept for the whole try.
 - Ground is unknown exactly when no sample has its color and is within one step of its ripple and its slope, however many samples there are.
 - An estimate lists every such sample once, and no other. It's their weighted mean, rounded up, and lies between the lowest and the highest of them. Ground that's called measured slips exactly as predicted.
+- The seven marks all differ, so a mark alone says whether ground is measured, estimated or unknown. That the screen draws the right one is only tested.
 - Until the end, the prices, the predictions and the tile that's picked for each cell of the map don't depend on the soil, except through the samples. A move's result depends on the slip of just the cell that it touches.
 
 **Moves**
@@ -54,7 +62,7 @@ The limits in package.stet keep the game from saving anything. They also keep th
 - **The window:** that every size shows the whole game or only the notice, that 23 rows show all that 24 do, and that no key changes the game while the window is too small.
 - **The prices on the screen:** that the DRIVE and TEST panels and the report show what's charged.
 - **The predictions on the screen:** every cell of the map, the KNOWN table, the panel and the inspector are read back at 80 by 24 and compared with a plain model, with up to all 60 samples.
-- **That the ground's five colors stay apart** with 16 colors or 256, and that a site's whole number shows at 80 columns.
+- **That the ground's five colors stay apart** with 16 colors or 256, that each mark is visible on its tint, and that a site's whole number shows at 80 columns.
 - **That the screen as a whole gives nothing hidden away.** Two games whose soil differs wherever the samples allow have to draw the same frames, in every view. The battery is the same in both, though in play its size does hint at par.
 - **That the game says "Out of charge." only at 0.**
 - **That par is the cheapest way to win by driving,** against a plain search.

@@ -60,7 +60,7 @@ test "giving up asks first, and then shows the route that sets par" {
 test "afterward, v also shows the map as the rover knew it, and i compares it with the truth" {
   var player = Player.on([".sT"])
   expect player.press("tlay").contains("o■o::+~~!")
-  expect player.press("v").contains("o■o::+~~+")
+  expect player.press("v").contains("o■o::+~~±")
   expect player.press("v").contains("o■o::t~~t")
   screen = player.press("vill")
   expect screen.contains("Estimated ~32% soft") and screen.contains("In truth 60% trap")

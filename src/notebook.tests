@@ -5,5 +5,5 @@ test "a sample fills in its own look and those one step from it" {
   expect player.press().contains("tan    ??? ??? ??? ???")
   screen = player.press("tl")
   expect screen.contains("KNOWN  -/▲ :/▲ ~/▲ ≈/▲")
-  expect screen.contains("tan    ++? ++? ++? ???") and screen.contains("rust   ??? ??? ??? ???")
+  expect screen.contains("tan    ±±? +±? ±±? ???") and screen.contains("rust   ??? ??? ??? ???")
 }

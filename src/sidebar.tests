@@ -8,7 +8,7 @@ test "each drive shows its price, its ground and what's known of its slip" {
   var player = Player.on(["..^", "./"])
   screen = player.press("l")
   expect screen.contains("↑ north     -")
-  expect screen.contains("↓ south     3 -/    ~4%")
+  expect screen.contains("↓ south     3 -/.   ~4%")
   expect screen.contains("← west      2 --     4%")
   expect screen.contains("→ east      4 -▲?     ?")
 }

@@ -68,13 +68,16 @@ pub fn tint(rating: Rating) -> tui.Color {
   }
 }
 
-// Gives the footing without color. Only the tint tells an estimate from a measurement.
+// Gives the rating without color.
 pub fn mark(rating: Rating) -> Str {
   match rating {
     :unknown => "?"
-    :estimated(:firm) | :measured(:firm) => " "
-    :estimated(:soft) | :measured(:soft) => "+"
-    :estimated(:trap) | :measured(:trap) => "!"
+    :estimated(:firm) => "."
+    :estimated(:soft) => "±"
+    :estimated(:trap) => "*"
+    :measured(:firm) => " "
+    :measured(:soft) => "+"
+    :measured(:trap) => "!"
   }
 }
 

@@ -21,8 +21,8 @@ test "v switches to the camera, and back" {
 
 test "a move rates distant ground that resembles it, and leaves the rest unknown" {
   var player = Player.on(["..s/^sT1"])
-  expect player.press("l").contains("-- o■o::?-/ -▲?::?~~?[1]")
-  expect player.press("l").contains("-- -- _■_-/ -▲?::+~~+[1]")
+  expect player.press("l").contains("-- o■o::?-/.-▲?::?~~?[1]")
+  expect player.press("l").contains("-- -- _■_-/.-▲?::+~~±[1]")
   expect player.press("llll").contains("-- -- ::+-/ -▲ _■_~~![1]")
 }
 
