@@ -21,6 +21,7 @@ None.
 - Slip depends on the look alone (color, ripple and slope), with no noise.
 - Slip under 30% is firm, from 30% is soft, and from 60% is a trap.
 - A drive costs 2, plus 1 onto tilted ground or 2 onto steep, plus 2 for each level that the wheels are sunk. Backing out costs 2, plus 2 for each level. A wheel test costs 2.
+- The panel dims a priced move exactly when it costs more than the charge left.
 - Driving onto firm ground frees the wheels. Soft ground sinks them by 1 level, and a trap by 3. Testing a trap sinks them by 1.
 - Free wheels never spin. Sunk by 1 they spin at 60% slip, by 2 at 40%, by 3 at 20%, and any deeper on anything. A spin sinks them by 1 more, and still measures the ground ahead.
 - Backing out erases that step of the tracks, so an ending doesn't underline it.

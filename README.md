@@ -60,7 +60,7 @@ The limits in package.stet keep the game from saving anything. They also keep th
 ## What's only tested
 - **The keys:** that each makes the move that the screen offers and no other, in the right direction, that the help goes back to what it interrupted, that a refused test says why and asks again, and that `q` quits from anywhere.
 - **The window:** that every size shows the whole game or only the notice, that 23 rows show all that 24 do, and that no key changes the game while the window is too small.
-- **The prices on the screen:** that the DRIVE and TEST panels and the report show what's charged.
+- **The prices on the screen:** that the DRIVE and TEST panels and the report show what's charged, and that a priced move is dim exactly when it costs more than the charge left.
 - **The predictions on the screen:** every cell of the map, the KNOWN table, the panel and the inspector are read back at 80 by 24 and compared with a plain model, with up to all 60 samples.
 - **That the ground's five colors stay apart** with 16 colors or 256, that each mark is visible on its tint, and that a site's whole number shows at 80 columns.
 - **That the screen as a whole gives nothing hidden away.** Two games whose soil differs wherever the samples allow have to draw the same frames, in every view. The battery is the same in both, though in play its size does hint at par.

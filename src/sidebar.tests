@@ -1,4 +1,5 @@
 import random
+import extra/tui { Frame }
 import ./app { App }
 import ./expedition { after_move }
 import ./fixtures { at, under_way }
@@ -138,4 +139,30 @@ test "the panel says at what slip sunken wheels will spin" {
   var player = Player.on([".T"])
   screen = player.press("tl".repeat(depth))
   expect screen.contains("Wheels sunk {depth} ") and screen.contains("They'll spin {warning}")
+}
+
+fn is_dim(frame: Frame, row: Str) -> Bool {
+  runs = frame.runs().flat_map(line => line)
+  found = runs.first_where(run => run.text.contains(row)) else panic("{row} isn't on the screen")
+  found.style.dim
+}
+
+test "a move that takes the last of the charge isn't dim" {
+  var player = Player.new(App.at_site(4217))
+  frame = player.frame("hhjlhhlhhhhh")
+  expect frame.text().starts_with("Charge  22")
+  expect is_dim(frame, "↑ north    23") and is_dim(frame, "← west     23")
+  expect not is_dim(frame, "→ east     22") and not is_dim(frame, "b back out 22")
+}
+
+// The first drive costs 2, and then there's one of each slope to choose from.
+test "both panels dim a priced move exactly when it costs more than the charge" {
+  (first_row, cheapest) = each(("..^", 2), (".T^", 8))
+  charge = cheapest + each(0..=3)
+  var player = Player.on([first_row, "./"], 2 + charge)
+  frame = player.frame(each("l", "lt"))
+  for row in ["↓ south", "← west", "→ east", "b back out"] {
+    price = number_after(frame.text(), row) else panic("{row} has no price")
+    expect is_dim(frame, row) == (price > charge)
+  }
 }
