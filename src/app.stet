@@ -4,10 +4,12 @@ import ./expedition { Expedition, Outcome, after_move }
 import ./forecast { Forecast }
 import ./grid { Cell, Direction }
 import ./mission
+import ./planner { Plan }
 import ./route { Route }
 import ./rover { Move, Refusal, Report }
 import ./rules
 import ./site { Site }
+import ./survey { Risk }
 
 // The last thing that happened. A move comes with what the map had said before it.
 pub type News = landed | moved(Report, Forecast?) | reached_outcrop(Report) | refused(Refusal)
@@ -16,7 +18,7 @@ pub type News = landed | moved(Report, Forecast?) | reached_outcrop(Report) | re
 pub type Layer = hazards | camera | truth
 
 // What a direction key does. The help holds the mode that it goes back to.
-pub type Mode = driving | testing | inspecting(Cell) | giving_up | reading_help(Mode)
+pub type Mode = driving | testing | inspecting(Cell) | planning | giving_up | reading_help(Mode)
 
 // What the player may know once the expedition is over.
 pub data Debrief { outcome: Outcome, site: Site, par: Route? }
@@ -30,6 +32,9 @@ pub type App {
   pub readonly layer: Layer = :hazards,
   pub readonly mode: Mode = :driving,
   pub readonly debrief: Debrief? = none,
+  // These are kept from one PLAN to the next.
+  last_goal: Cell? = none,
+  pub readonly choice: Risk = :gamble,
 }
   // The soil stays hidden for as long as the rover can be driven.
   claim if @debrief is not none { @trip.outcome() is not none }
@@ -80,6 +85,20 @@ pub fn App.begin_test(edit self) {
 
 pub fn App.inspect(edit self) { @mode = :inspecting(@trip.rover.cell) }
 
+// Until a try's first PLAN, the goal goes along with the rover.
+pub fn App.goal(self) -> Cell { @last_goal else @trip.rover.cell }
+
+pub fn App.plan(self, risk: Risk) -> Plan? { planner.best(@trip, risk, @goal()) }
+
+pub fn App.begin_planning(edit self) {
+  @last_goal = @goal()
+  @mode = :planning
+}
+
+pub fn App.aim_at(edit self, goal: Cell) { @last_goal = goal }
+
+pub fn App.choose(edit self, risk: Risk) { @choice = risk }
+
 pub fn App.show_help(edit self) { @mode = :reading_help(@mode) }
 
 pub fn App.close_help(edit self) {
@@ -127,7 +146,7 @@ pub fn App.steer(edit self, direction: Direction) {
   claim @trip == match old @mode {
     :driving => after_move(old @trip, :drive(direction))
     :testing => after_move(old @trip, :test_wheel(direction))
-    :inspecting(_) | :giving_up | :reading_help(_) => old @trip
+    :inspecting(_) | :planning | :giving_up | :reading_help(_) => old @trip
   }
 
   claim if old @mode is :driving { @is_ready_after(old self, :drive(direction)) }
@@ -137,6 +156,7 @@ pub fn App.steer(edit self, direction: Direction) {
     :driving => @attempt(:drive(direction))
     :testing => @attempt(:test_wheel(direction))
     :inspecting(cursor) => @mode = :inspecting(cursor.toward(direction) else cursor)
+    :planning => @aim_at(@goal().toward(direction) else @goal())
     :giving_up | :reading_help(_) => {}
   }
 }

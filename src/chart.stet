@@ -7,8 +7,9 @@ import ./slip { footing }
 import ./tiles { Tile }
 
 pub fn draw(edit frame: Frame, app: App) {
-  cursor = if app.mode is :inspecting(cell) { some(cell) } else { none }
-  evidence: List<Sample> = if cursor is some(cell) and app.trip.forecast(cell) is some(known) {
+  inspected = if app.mode is :inspecting(cell) { some(cell) } else { none }
+  cursor = if app.mode is :planning { some(app.goal()) } else { inspected }
+  evidence: List<Sample> = if inspected is some(cell) and app.trip.forecast(cell) is some(known) {
     known.evidence
   } else {
     []

@@ -2,6 +2,7 @@
 import random { Rng }
 import ./expedition { Expedition, after_move }
 import ./grid { Cell, Direction }
+import ./planner { Plan }
 import ./rover { Move }
 import ./site { Site }
 import ./soil { Deposit, Material, Soil }
@@ -84,4 +85,9 @@ pub fn under_way(seed: u32, move_count: Size) -> Expedition {
   }
 
   trip
+}
+
+// Returns the initials of the route's directions, such as "een".
+pub fn spelled(found: Plan?) -> Text? {
+  (try found).steps.map(step => step.direction.name.first_bytes(1)).join("")
 }

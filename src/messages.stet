@@ -2,8 +2,10 @@
 import ./app { App }
 import ./expedition { Outcome }
 import ./forecast { Forecast }
+import ./planner { Plan }
 import ./rover { Refusal, Report }
 import ./slip { Footing, Slip, footing }
+import ./survey { Certainty }
 
 // The room for a line on the screen.
 const line_width = 80
@@ -21,6 +23,7 @@ pub fn latest(app: App) -> Text {
     return "Looking is free. Letters mark where the samples behind a prediction were taken."
   }
 
+  if app.mode is :planning { return of_plan(app.plan(app.choice)) }
   if app.mode is :giving_up { return "Give up, and see what the ground really was?" }
   if app.debrief is some(review) { return last_words(app, review.outcome) }
   match app.news {
@@ -30,6 +33,14 @@ pub fn latest(app: App) -> Text {
     :refused(refusal) => of_refusal(refusal)
   }
 }
+
+fn of_plan(found: Plan?) -> Text {
+  plan = found else return "No such route from here."
+  counts = Certainty.all.map(certainty => "{plan.count(certainty)} {certainty}")
+  "{step_count(plan)}: {counts.join(", ")}."
+}
+
+fn step_count(plan: Plan) -> Text { plan.steps.size.with_noun("step", "steps") }
 
 fn last_words(app: App, outcome: Outcome) -> Text {
   last_move = match app.news {

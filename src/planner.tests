@@ -1,11 +1,6 @@
 import ./expedition { after_move }
-import ./fixtures { at, site_of, under_way }
+import ./fixtures { at, site_of, spelled, under_way }
 import ./rover { Move }
-
-// Returns the initials of the route's directions, such as "een".
-fn spelled(found: Plan?) -> Text? {
-  (try found).steps.map(step => step.direction.name.first_bytes(1)).join("")
-}
 
 // The lines are as for `site_of`.
 fn after(lines: [Str], moves: [Move]) -> Expedition {

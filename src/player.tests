@@ -43,6 +43,13 @@ pub table Key | typed: Str | direction: Direction? {
   v           | "v"        | none
   a           | "a"        | none
   y           | "y"        | none
+  p           | "p"        | none
+  s           | "s"        | none
+  e           | "e"        | none
+  g           | "g"        | none
+  one         | "1"        | none
+  two         | "2"        | none
+  three       | "3"        | none
   help        | "?"        | none
   escape      | "\x1b"     | none
 }

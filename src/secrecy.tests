@@ -90,6 +90,8 @@ const glances: List<List<Text>> = [
   ["v", "v"],
   ["i", "k", "ll", "i"],
   ["i", "jjjj", "hhh", "v", "vi"],
+  ["p1", "e", "p"],
+  ["p3", "s", "g", "p"],
   ["a", "n"],
   ["?", "?"],
 ]

@@ -1,10 +1,14 @@
-// The panel beside the map while the rover is driven, which states the price of every move.
+// The panel beside the map while the rover is driven, which states the price of every move, or of
+// every route.
 import extra/term_ui as ui
 import extra/tui { Run, Style }
+import ./app { App }
 import ./expedition { Expedition }
 import ./forecast { Forecast }
 import ./grid { Direction }
+import ./planner { Plan }
 import ./rover { Move }
+import ./survey { Risk }
 import ./tiles
 import ./wheels
 
@@ -65,6 +69,44 @@ fn move_row(trip: Expedition, title: Str, move: Move) {
 pub fn slip_text(prediction: Forecast?) -> Text {
   known = prediction else return "?"
   if known.is_measured { "{known.slip}%" } else { "~{known.slip}%" }
+}
+
+pub table risk_key(risk: Risk) -> Char {
+  :sure      => 's'
+  :estimated => 'e'
+  :gamble    => 'g'
+}
+
+// The lines that `moves` has above the wheels. The routes take as many, so that nothing jumps.
+const price_lines = 8
+
+pub fn routes(app: App) {
+  charge = app.trip.rover.charge
+  ui.column(height: :fixed(price_lines), () => {
+    ui.label(route_line("PLAN", "STEPS", "COST"), style: faint)
+    for risk in Risk.all {
+      pointer = if risk == app.choice { ">" } else { " " }
+      route_row("{pointer}{risk_key(risk)} {risk}", app.plan(risk), charge)
+    }
+  })
+
+  wheel_rows(app.trip.rover.depth)
+}
+
+fn route_row(title: Str, found: Plan?, charge: Size) {
+  plan = found else {
+    ui.label(route_line(title, "-", "-"), style: faint)
+    return
+  }
+
+  tilde = if plan.count(:measured) == plan.steps.size { "" } else { "~" }
+  ui.label(route_line(title, "{plan.steps.size}", "{tilde}{plan.price()}"), style: Style {
+    dim: plan.price() > charge,
+  })
+}
+
+fn route_line(title: Str, steps: Str, cost: Str) -> Text {
+  "{title.pad_end(12)}{steps.pad_start(5)}{cost.pad_start(6)}"
 }
 
 fn wheel_rows(depth: wheels.Depth) {

@@ -12,6 +12,7 @@ import ./legend
 import ./messages
 import ./notebook
 import ./sidebar
+import ./survey { Risk }
 import ./tiles
 
 // The game takes up this much of the window, and is never drawn in part.
@@ -78,6 +79,7 @@ fn handle_keys(edit app: App) {
       if ui.is_pressed(:char('t')) { app.begin_test() }
       if ui.is_pressed(:char('b')) { app.back_out() }
       if ui.is_pressed(:char('i')) { app.inspect() }
+      if ui.is_pressed(:char('p')) { app.begin_planning() }
       if ui.is_pressed(:char('a')) { app.offer_to_give_up() }
     }
     :testing => {
@@ -89,6 +91,7 @@ fn handle_keys(edit app: App) {
       handle_directions(edit app)
       if ui.is_pressed(:char('i')) { app.cancel() }
     }
+    :planning => handle_planning(edit app)
     :giving_up => {
       if ui.is_pressed(:char('y')) { app.give_up() }
       if ui.is_pressed(:char('n')) { app.cancel() }
@@ -109,6 +112,19 @@ fn handle_directions(edit app: App) {
     if ui.is_pressed(arrow(direction)) { app.steer(direction) }
     if ui.is_pressed(:char(letter(direction))) { app.steer(direction) }
   }
+}
+
+fn handle_planning(edit app: App) {
+  handle_directions(edit app)
+  for index, key in ['1', '2', '3'] {
+    if ui.is_pressed(:char(key)) { app.aim_at(app.trip.outcrops()[index]) }
+  }
+
+  for risk in Risk.all {
+    if ui.is_pressed(:char(sidebar.risk_key(risk))) { app.choose(risk) }
+  }
+
+  if ui.is_pressed(:char('p')) { app.cancel() }
 }
 
 fn draw(app: App, rows: Int) {
@@ -139,7 +155,12 @@ fn side_panel(app: App) {
   } else if app.debrief is some(review) {
     debrief.draw(app.trip, review)
   } else {
-    sidebar.moves(app.trip, app.mode is :testing)
+    if app.mode is :planning {
+      sidebar.routes(app)
+    } else {
+      sidebar.moves(app.trip, app.mode is :testing)
+    }
+
     notebook.draw("KNOWN", look => forecast.rating(app.trip.forecast_for(look)))
   }
 }
@@ -155,7 +176,8 @@ fn key_line(app: App) -> List<Run> {
     :driving => [
       ("←↑↓→", "drive"),
       ("t", "test"),
-      ("b", "back out"),
+      ("b", "back"),
+      ("p", "plan"),
       ("i", "inspect"),
       ("v", "view"),
       ("a", "give up"),
@@ -164,6 +186,7 @@ fn key_line(app: App) -> List<Run> {
     :reading_help(_) => []
     :testing => [("←↑↓→", "test"), ("t", "cancel")]
     :inspecting(_) => [("←↑↓→", "look"), ("i", "done"), ("v", "view")]
+    :planning => [("←↑↓→ 1 2 3", "goal"), ("s e g", "route"), ("p", "done"), ("v", "view")]
   }
 
   (keys + [("?", "help"), ("q", "quit")]).flat_map(((key, action)) => legend.entry(key, action))

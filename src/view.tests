@@ -111,7 +111,7 @@ test "any keys at any size keep the game in order" (choices: List<u8>, columns: 
 
 test "q quits at once, whatever the player is doing" {
   var player = Player.on([".TT"], 20)
-  _ = player.press(each("", "l", "t", "i", "v", "a", "?", "ay", "ayi", "ay?", "lll"))
+  _ = player.press(each("", "l", "t", "i", "v", "a", "?", "ay", "ayi", "ay?", "lll", "p", "p1?"))
   expect not player.session.has_quit()
   _ = player.press("q")
   expect player.session.has_quit()

@@ -38,7 +38,9 @@ test "backing out isn't charged while the window is too small for its price" {
 }
 
 // The keys that lead to each thing that the player can be doing.
-const openings: List<Text> = ["", "v", "t", "ijl", "a", "?", "t?", "a?", "ay", "ayi", "ay?"]
+const openings: List<Text> = [
+  "", "v", "t", "ijl", "a", "?", "t?", "a?", "ay", "ayi", "ay?", "p1", "pk?",
+]
 
 // Returns the lines that aren't blank, without their margins.
 fn content(screen: Str) -> List<Text> {
