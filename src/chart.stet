@@ -15,21 +15,23 @@ pub fn draw(edit frame: Frame, app: App) {
     []
   }
 
-  par: List<Cell> = if app.debrief?.par is some(route) {
-    route.cells(app.trip.lander())
+  route: List<Cell> = if app.debrief?.par is some(par) {
+    par.cells(app.trip.lander())
+  } else if app.mode is :planning and app.plan(app.choice) is some(plan) {
+    plan.cells()
   } else {
     []
   }
 
   for cell in grid.all_cells() {
     frame.put(cell.column * tiles.width, cell.row, "", Style {})
-    var shown = tile(app, cell, evidence, par)
+    var shown = tile(app, cell, evidence, route)
     if cursor == cell { shown = tiles.under_cursor(shown) }
     for run in shown { frame.append(run.text, run.style) }
   }
 }
 
-fn tile(app: App, cell: Cell, evidence: [Sample], par: [Cell]) -> Tile {
+fn tile(app: App, cell: Cell, evidence: [Sample], route: [Cell]) -> Tile {
   trip = app.trip
   if evidence.find_where(sample => sample.cell == cell) is some(index) {
     return tiles.sample(index)
@@ -40,19 +42,25 @@ fn tile(app: App, cell: Cell, evidence: [Sample], par: [Cell]) -> Tile {
 
   look = trip.terrain().look(cell)
   has_tracks = trip.rover.tracks.has(cell)
-  if app.layer is :camera { return tiles.photo(look) }
   if app.layer is :truth and app.debrief is some(review) {
     rating = Rating.measured(footing(review.site.slip(cell)))
-    if par.has(cell) { return tiles.on_route(look, rating, has_tracks) }
+    if route.has(cell) { return tiles.on_route(look, rating, has_tracks) }
     return tiles.rated(look, rating, has_tracks)
   }
 
-  tiles.rated(look, forecast.rating(trip.forecast(cell)), has_tracks)
+  is_photo = app.layer is :camera
+  ground = if is_photo {
+    tiles.photo(look)
+  } else {
+    tiles.rated(look, forecast.rating(trip.forecast(cell)), has_tracks)
+  }
+
+  if app.mode is :planning and route.has(cell) { tiles.planned(ground, is_photo) } else { ground }
 }
 
 // Until the end, each cell is drawn the same whatever the soil is.
-pub proof fn map_hides_the_soil(a: App, b: App, cell: Cell, evidence: [Sample], par: [Cell]) {
+pub proof fn map_hides_the_soil(a: App, b: App, cell: Cell, evidence: [Sample], route: [Cell]) {
   require a.trip.is_twin_of(b.trip), a.layer == b.layer, a.trip.outcome() is none
 
-  claim tile(a, cell, evidence, par) == tile(b, cell, evidence, par)
+  claim tile(a, cell, evidence, route) == tile(b, cell, evidence, route)
 }

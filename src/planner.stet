@@ -11,6 +11,9 @@ pub fn Plan.count(self, certainty: Certainty) -> Int {
   @steps.count(step => step.onto.certainty == certainty)
 }
 
+// Returns the cells that the route enters.
+pub fn Plan.cells(self) -> List<Cell> { @steps.map(step => step.to.cell) }
+
 // Returns none if there's no route that takes only this much risk.
 pub fn best(trip: Expedition, risk: Risk, goal: Cell) -> Plan? {
   Search.settled(Survey.new(trip), risk, goal).follow()

@@ -34,10 +34,10 @@ test "the first PLAN has the goal on the rover, and only a gamble leads over unk
   screen = player.press("1")
   expect figures(screen) == ["- -", "- -", "13 ~30"]
   expect message(screen) == "13 steps: 0 measured, 0 estimated, 13 unknown."
-  expect spelled(player.app.plan(:gamble)) == "nnnnnnnnnnnee"
+  expect spelled(player.app.plan(:gamble)) == "nnnnnnnnnnnee" and screen.count("••?") == 12
 
   screen = player.press("s")
-  expect message(screen) == "No such route from here."
+  expect message(screen) == "No such route from here." and not screen.contains("•")
 }
 
 test "a sure route frees its wheels on the way, where the others take a shortcut" {
@@ -53,7 +53,7 @@ test "a sure route frees its wheels on the way, where the others take a shortcut
 
   screen = player.press("s")
   expect screen.contains(">s sure") and screen.contains(" g gamble")
-  expect spelled(player.app.plan(:sure)) == "ennsee"
+  expect spelled(player.app.plan(:sure)) == "ennsee" and screen.count("••") == 5
   expect message(screen) == "6 steps: 6 measured, 0 estimated, 0 unknown."
 }
 

@@ -8,6 +8,7 @@ import ./forecast { Rating, Sample }
 import ./grid { Cell }
 import ./player { Player, keys_for }
 import ./slip { Footing }
+import ./survey { Risk }
 import ./terrain { Look }
 import ./tiles
 
@@ -219,5 +220,33 @@ test "an ending shows the true footing of every cell and every look" (seed: u32)
   for look in all_looks() {
     truth = Belief { slip: site.soil.slip(look), is_measured: true, evidence: [] }
     expect shows([screen.table_entry(look)], truth)
+  }
+}
+
+test "PLAN dots the chosen route and marks the goal, and leaves the rest of either map alone" (
+  seed: u32,
+  move_count: u8,
+  goal: Cell,
+  choice: Risk,
+) {
+  var player = Player.new(App.new(7, under_way(seed, move_count)))
+  usual = Screen.new(player.frame(each("", "v")))
+  player.app.aim_at(goal)
+  player.app.choose(choice)
+  screen = Screen.new(player.frame("p"))
+
+  open = open_cells(player.app.trip)
+  dotted = (player.app.plan(choice)?.cells() else []).filter(cell => open.has(cell))
+  for cell in grid.all_cells() {
+    (before, after) = (usual.tile(cell), screen.tile(cell))
+    expect text_of(after) == if dotted.has(cell) { "••{before[2].char}" } else { text_of(before) }
+    if cell == goal {
+      expect after.all(glyph => glyph.style.reverse)
+    } else if dotted.has(cell) {
+      expect after[2] == before[2]
+      expect after.all(glyph => glyph.style.background == before[0].style.background)
+    } else {
+      expect after == before
+    }
   }
 }

@@ -121,6 +121,13 @@ pub fn on_route(look: Look, rating: Rating, has_tracks: Bool) -> Tile {
     + badge(route_mark, :rgb(90, 235, 255), tint(rating))
 }
 
+// Puts dots in place of the ground's texture, and keeps its last character and its tint. The
+// camera's colors are light, so there the dots are dark.
+pub fn planned(ground: Tile, is_photo: Bool) -> Tile {
+  color: tui.Color = if is_photo { ink } else { :rgb(90, 235, 255) }
+  [Run { text: route_mark.repeat(2), style: Style { ..ground[0].style, color } }, ground[1]]
+}
+
 fn badge(text: Str, color: tui.Color, background: tui.Color) -> Tile {
   [Run { text, style: Style { color, background, bold: true } }]
 }
@@ -198,6 +205,19 @@ test "a mark takes one column, and is visible on its tint, even with 16 colors" 
   shades = [mark_style(rating).color, mark_style(rating).background]
   codes = shades.map(color => tui.format_runs([Run { text: "x", style: Style { color } }], palette))
   expect codes[0] != codes[1] and tui.display_width(mark(rating)) == 1
+}
+
+test "a planned route is visible on any ground, even with 16 colors" {
+  palette: colors.ColorSupport = each(:ansi16, :ansi256)
+  look = Look { color: each(Color.all), ripple: :smooth, slope: :flat }
+  ground = each(Footing.all)
+  rating = each(Rating.unknown, :estimated(ground), :measured(ground))
+  for tile in [planned(photo(look), true), planned(rated(look, rating), false)] {
+    shades = [tile[0].style.color, tile[0].style.background]
+    codes =
+      shades.map(color => tui.format_runs([Run { text: "x", style: Style { color } }], palette))
+    expect codes[0] != codes[1]
+  }
 }
 
 test "firm is green, soft is amber and a trap is red, and an estimate is fainter" {
