@@ -12,4 +12,4 @@ limits src/main.stet
   only src/mission may use src/soil.Soil.generate
   only src/main may use src/app.App.at_site, src/app.App.new
   only src/view may use src/app.App.give_up, src/app.App.steer, src/app.App.back_out
-  only src/view may use src/app.App.retry, src/app.App.next_site
+  only src/view may use src/app.App.drive_leg, src/app.App.retry, src/app.App.next_site

@@ -3,6 +3,7 @@
 import ./expedition { Expedition, Outcome, after_move }
 import ./forecast { Forecast }
 import ./grid { Cell, Direction }
+import ./leg { Leg, measured_start }
 import ./mission
 import ./planner { Plan }
 import ./route { Route }
@@ -12,7 +13,12 @@ import ./site { Site }
 import ./survey { Risk }
 
 // The last thing that happened. A move comes with what the map had said before it.
-pub type News = landed | moved(Report, Forecast?) | reached_outcrop(Report) | refused(Refusal)
+pub type News =
+  | landed
+  | moved(Report, Forecast?)
+  | reached_outcrop(Report)
+  | drove(Leg)
+  | refused(Refusal)
 
 // What the map shows: the predictions, the bare ground, or at the end the real slip.
 pub type Layer = hazards | camera | truth
@@ -35,6 +41,8 @@ pub type App {
   // These are kept from one PLAN to the next.
   last_goal: Cell? = none,
   pub readonly choice: Risk = :gamble,
+  // Why Enter was refused, if it has been in this PLAN, with this goal and this choice.
+  pub readonly leg_refusal: Refusal? = none,
 }
   // The soil stays hidden for as long as the rover can be driven.
   claim if @debrief is not none { @trip.outcome() is not none }
@@ -44,7 +52,7 @@ pub type App {
     @trip.outcome() == some(review.outcome) and review.site == @trip.hidden_site()
   }
   // Looking, changing the view, reading the help and calling something off are all free.
-  claim every pub method except [steer, back_out, give_up, retry, next_site] {
+  claim every pub method except [steer, back_out, drive_leg, give_up, retry, next_site] {
     identical(@trip, old @trip)
   }
   claim every method except [next_site] {
@@ -90,14 +98,23 @@ pub fn App.goal(self) -> Cell { @last_goal else @trip.rover.cell }
 
 pub fn App.plan(self, risk: Risk) -> Plan? { planner.best(@trip, risk, @goal()) }
 
+pub fn App.leg(self) -> Leg? { measured_start(@trip, try @plan(@choice)) }
+
 pub fn App.begin_planning(edit self) {
   @last_goal = @goal()
+  @leg_refusal = none
   @mode = :planning
 }
 
-pub fn App.aim_at(edit self, goal: Cell) { @last_goal = goal }
+pub fn App.aim_at(edit self, goal: Cell) {
+  if goal != @goal() { @leg_refusal = none }
+  @last_goal = goal
+}
 
-pub fn App.choose(edit self, risk: Risk) { @choice = risk }
+pub fn App.choose(edit self, risk: Risk) {
+  if risk != @choice { @leg_refusal = none }
+  @choice = risk
+}
 
 pub fn App.show_help(edit self) { @mode = :reading_help(@mode) }
 
@@ -166,6 +183,23 @@ pub fn App.back_out(edit self) {
   claim @is_ready_after(old self, :back_out)
 
   @attempt(:back_out)
+}
+
+pub fn App.drive_leg(edit self) {
+  driven = @payable_leg() catch refusal {
+    @leg_refusal = refusal
+    return
+  }
+
+  for step in driven.plan.steps { @attempt(:drive(step.direction)) }
+  @news = :drove(driven)
+}
+
+fn App.payable_leg(self) -> Leg {
+  if @trip.outcome() is not none { fail Refusal.expedition_over }
+  found = @leg() else fail Refusal.no_measured_step
+  if found.plan.price() > @trip.rover.charge { fail Refusal.too_little_charge }
+  found
 }
 
 fn App.attempt(edit self, move: Move) {

@@ -1,15 +1,7 @@
 // The marks, as a terminal with few colors or none shows them.
-import colors { ColorSupport }
-import extra/tui { Frame }
 import ./app { App }
-import ./player { Player }
+import ./player { Player, on_terminal }
 import ./grid
-
-fn on_terminal(frame: Frame, palette: ColorSupport) -> Text {
-  var pane = tui.Pane.new(80, 24, 0)
-  _ = pane.push(frame.runs().map(runs => tui.format_runs(runs, palette)).join("\r\n"))
-  pane.frame(0).text()
-}
 
 // Returns the mark of each cell of the map, apart from the rover and the outcrops.
 fn map_marks(screen: Str) -> Text {

@@ -2,10 +2,11 @@
 import ./app { App }
 import ./expedition { Outcome }
 import ./forecast { Forecast }
+import ./leg { Leg, Stop }
 import ./planner { Plan }
 import ./rover { Refusal, Report }
 import ./slip { Footing, Slip, footing }
-import ./survey { Certainty }
+import ./survey { Certainty, Step }
 
 // The room for a line on the screen.
 const line_width = 80
@@ -23,28 +24,48 @@ pub fn latest(app: App) -> Text {
     return "Looking is free. Letters mark where the samples behind a prediction were taken."
   }
 
-  if app.mode is :planning { return of_plan(app.plan(app.choice)) }
+  if app.mode is :planning { return of_plan(app) }
   if app.mode is :giving_up { return "Give up, and see what the ground really was?" }
   if app.debrief is some(review) { return last_words(app, review.outcome) }
   match app.news {
     :landed => "Reach the three outcrops before the battery runs out.\nAll ground is unknown until the wheels touch some. Press ? for how to play."
     :moved(report, expected) => of_move(report) + hindsight(report.slip, expected)
     :reached_outcrop(report) => "{of_move(report)}\nOutcrop reached!"
+    :drove(driven) => of_leg(driven) + of_stop(driven.stop)
     :refused(refusal) => of_refusal(refusal)
   }
 }
 
-fn of_plan(found: Plan?) -> Text {
-  plan = found else return "No such route from here."
+fn of_plan(app: App) -> Text {
+  if app.leg_refusal is some(refusal) { return of_refusal(refusal) }
+
+  plan = app.plan(app.choice) else return "No such route from here."
   counts = Certainty.all.map(certainty => "{plan.count(certainty)} {certainty}")
-  "{step_count(plan)}: {counts.join(", ")}."
+  summary = "{step_count(plan)}: {counts.join(", ")}."
+  depth = last_step(app.leg() else return summary).to.depth
+  "{summary}\nEnter stops with the wheels {if depth == 0 { "free" } else { "sunk {depth}" }}."
 }
+
+fn of_leg(driven: Leg) -> Text {
+  of_action("Drove {step_count(driven.plan)}", driven.plan.price(), last_step(driven).onto.slip)
+}
+
+fn of_stop(stop: Stop) -> Text {
+  match stop {
+    :outcrop => "\nOutcrop reached!"
+    :goal => ""
+    :unmeasured(next) => "\nThe route goes on {next.direction}, onto {next.onto.certainty} ground."
+  }
+}
+
+fn last_step(driven: Leg) -> Step { driven.plan.steps.last() else panic("a leg has a step") }
 
 fn step_count(plan: Plan) -> Text { plan.steps.size.with_noun("step", "steps") }
 
 fn last_words(app: App, outcome: Outcome) -> Text {
   last_move = match app.news {
     :moved(report, _) | :reached_outcrop(report) => "{of_move(report)} "
+    :drove(driven) => "{of_leg(driven)} "
     :landed | :refused(_) => Text()
   }
 
@@ -84,7 +105,11 @@ fn of_move(report: Report) -> Text {
     :backed_out => "Backed out"
   }
 
-  "{action}, for {report.price} charge. Slip was {report.slip}%: {verdict(footing(report.slip))}."
+  of_action(action, report.price, report.slip)
+}
+
+fn of_action(action: Str, price: Int, slip: Slip) -> Text {
+  "{action}, for {price} charge. Slip was {slip}%: {verdict(footing(slip))}."
 }
 
 // Says how the map had done, unless it had already measured this ground.
@@ -98,6 +123,7 @@ fn hindsight(slip: Slip, expected: Forecast?) -> Text {
 table of_refusal(refusal: Refusal) -> Str {
   :off_the_map       => "That's the edge of the map."
   :no_tracks         => "There are no tracks to back out along."
+  :no_measured_step  => "There's no measured step to drive."
   :too_little_charge => "There isn't enough charge for that."
   :expedition_over   => "The expedition is over."
 }

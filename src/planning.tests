@@ -1,10 +1,16 @@
 // PLAN, through its keys and its screen.
+import random
 import extra/tui { Frame }
 import ./app { App }
-import ./fixtures { at, spelled }
-import ./player { Player }
+import ./expedition { Expedition, after_move }
+import ./fixtures { at, patchwork, spelled, wander }
+import ./grid
+import ./player { Player, is_dim, key_for, keys_for, on_terminal }
+import ./survey { Risk }
 
 const escape = "\x1b"
+const enter = "\r"
+const plan_keys = "←↑↓→ 1 2 3 goal  s e g route  Enter drive  p done  v view  ? help  q quit"
 
 fn at_4217() -> Player { Player.new(App.at_site(4217)) }
 
@@ -20,7 +26,7 @@ fn panel(screen: Str) -> List<Text> {
 fn figures(screen: Str) -> List<Text> {
   lines = panel(screen)
   expect lines[0] == "PLAN        STEPS  COST"
-  lines[1..4].map(line => line.words().list().last_items(2).join(" "))
+  lines[1..5].map(line => line.words().list().last_items(2).join(" "))
 }
 
 fn message(screen: Str) -> Text { screen.lines()[21..23].join("\n").trim() }
@@ -28,13 +34,17 @@ fn message(screen: Str) -> Text { screen.lines()[21..23].join("\n").trim() }
 test "the first PLAN has the goal on the rover, and only a gamble leads over unknown ground" {
   var player = at_4217()
   var screen = player.press("p")
-  expect figures(screen) == ["0 0", "0 0", "0 0"]
+  expect figures(screen) == ["0 0", "0 0", "0 0", "- -"]
   expect message(screen) == "0 steps: 0 measured, 0 estimated, 0 unknown."
 
   screen = player.press("1")
-  expect figures(screen) == ["- -", "- -", "13 ~30"]
+  expect figures(screen) == ["- -", "- -", "13 ~30", "- -"]
   expect message(screen) == "13 steps: 0 measured, 0 estimated, 13 unknown."
   expect spelled(player.app.plan(:gamble)) == "nnnnnnnnnnnee" and screen.count("••?") == 12
+
+  screen = player.press(enter)
+  expect message(screen) == "There's no measured step to drive."
+  expect figures(screen)[2] == "13 ~30" and screen.starts_with("Charge 145")
 
   screen = player.press("s")
   expect message(screen) == "No such route from here." and not screen.contains("•")
@@ -43,26 +53,46 @@ test "the first PLAN has the goal on the rover, and only a gamble leads over unk
 test "a sure route frees its wheels on the way, where the others take a shortcut" {
   var player = at_4217()
   var screen = player.press("thtlpklll")
-  expect panel(screen)[..4] == [
+  expect panel(screen)[..5] == [
     "PLAN        STEPS  COST",
     " s sure         6    24",
     " e estimated    4   ~14",
     ">g gamble       4   ~14",
+    " Enter          -     -",
   ]
   expect message(screen) == "4 steps: 3 measured, 1 estimated, 0 unknown."
 
   screen = player.press("s")
   expect screen.contains(">s sure") and screen.contains(" g gamble")
   expect spelled(player.app.plan(:sure)) == "ennsee" and screen.count("••") == 5
-  expect message(screen) == "6 steps: 6 measured, 0 estimated, 0 unknown."
+  expect message(screen)
+    == "6 steps: 6 measured, 0 estimated, 0 unknown.\nEnter stops with the wheels sunk 3."
+
+  screen = player.press(enter)
+  expect message(screen) == "Drove 6 steps, for 24 charge. Slip was 37%: soft."
+  expect screen.starts_with("Charge 117") and screen.contains("DRIVE    COST")
+
+  cell = player.app.trip.rover.cell
+  expect player.press("b").contains("Backed out, for 8 charge.")
+  expect player.app.trip.rover.cell == cell.toward(:west)
 }
 
 test "a gamble leads on toward an outcrop, and a retry forgets the goal" {
   var player = at_4217(), fresh = at_4217()
-  screen = player.press("thtlp3")
-  expect figures(screen) == ["- -", "- -", "12 ~27"]
-  expect message(screen) == "12 steps: 3 measured, 7 estimated, 2 unknown."
+  var screen = player.press("thtlp3")
+  expect figures(screen) == ["- -", "- -", "12 ~27", "2 4"]
+  expect message(screen)
+    == "12 steps: 3 measured, 7 estimated, 2 unknown.\nEnter stops with the wheels free."
   expect spelled(player.app.plan(:gamble)) == "wnwnwnnnwnww"
+
+  screen = player.press(enter)
+  expect screen.starts_with("Charge 137")
+  expect message(screen)
+    == "Drove 2 steps, for 4 charge. Slip was 10%: firm.\n"
+      + "The route goes on west, onto estimated ground."
+
+  expect figures(player.press("kp"))[1..] == ["9 ~20", "9 ~20", "3 8"]
+  expect player.app.goal() == player.app.trip.outcrops()[2]
 
   _ = player.press(each("", "s") + escape)
   expect player.frame("ayrp").runs() == fresh.frame("p").runs()
@@ -72,9 +102,105 @@ test "buried wheels have no route, and the keys that would free them do nothing 
   var player = at_4217()
   screen = player.press("llllp1")
   expect screen.starts_with("Charge 125") and screen.contains("Wheels sunk 4")
-  expect figures(screen) == ["- -", "- -", "- -"]
+  expect figures(screen) == ["- -", "- -", "- -", "- -"]
   expect message(screen) == "No such route from here."
   for keys in ["b", "t", "i", "a", "??"] { expect player.press(keys) == screen }
+
+  refused = player.press(enter)
+  expect refused == screen.replace(message(screen), "There's no measured step to drive.")
+  for keys in ["b", "t", "i", "a", "??"] { expect player.press(keys) == refused }
+}
+
+test "Enter stops on an outcrop, and before unknown ground" {
+  var player = at_4217()
+  expect player.press("hkhkhkhhkhkkklllllklllk").starts_with("Charge  94")
+  expect figures(player.press("pkkkk"))[2..] == ["4 ~8", "2 4"]
+  expect message(player.press(enter))
+    == "Drove 2 steps, for 4 charge. Slip was 15%: firm.\nOutcrop reached!"
+  expect player.app.trip.rover.cell == player.app.trip.outcrops()[0]
+
+  expect figures(player.press("p2"))[2..] == ["14 ~28", "11 22"]
+  screen = player.press(enter)
+  expect screen.starts_with("Charge  68")
+  expect message(screen)
+    == "Drove 11 steps, for 22 charge. Slip was 7%: firm.\n"
+      + "The route goes on west, onto unknown ground."
+}
+
+test "Enter wins on the last outcrop, short of the goal" {
+  var player = at_4217()
+  expect player.press("hkhkhkhhkhkkklllllklllkkkhhkkkhhhhhkhh").starts_with("Charge  64")
+  expect figures(player.press("phh")) == ["2 4", "2 4", "2 4", "1 2"]
+
+  screen = player.press(enter)
+  expect screen.starts_with("Charge  62") and screen.contains("MISSION COMPLETE")
+  expect screen.lines()[21]
+    == "Drove 1 step, for 2 charge. Slip was 14%: firm. That's all three outcrops!"
+  expect player.press("p") == screen
+}
+
+const row_titles: List<Text> = ["s sure", "e estimated", "g gamble", " Enter   "]
+
+test "Enter is refused whole if the charge can't pay for it all, and a shorter leg can strand" {
+  var player = at_4217()
+  expect player.press("th".repeat(70) + "tl").starts_with("Charge   3")
+  trip = player.app.trip
+  var frame = player.frame("pll")
+  expect figures(frame.text()) == ["2 6", "2 6", "2 6", "2 6"]
+  expect row_titles.all(title => is_dim(frame, title))
+
+  var screen = player.press(enter)
+  expect message(screen) == "There isn't enough charge for that."
+  expect panel(screen) == panel(frame.text()) and player.app.trip == trip
+
+  frame = player.frame("h")
+  expect figures(frame.text()) == ["1 2", "1 2", "1 2", "1 2"]
+  expect not row_titles.any(title => is_dim(frame, title))
+
+  screen = player.press(enter)
+  expect screen.starts_with("Charge   1") and screen.contains("STRANDED")
+  expect screen.lines()[21] == "Drove 1 step, for 2 charge. Slip was 37%: soft. Charge too low."
+}
+
+test "a route that takes the last of the charge isn't dim, and Enter drives it" {
+  var player = Player.on(["."], 6)
+  frame = player.frame("lpll")
+  expect not row_titles.any(title => is_dim(frame, title))
+  expect player.press(enter).lines()[21]
+    == "Drove 2 steps, for 4 charge. Slip was 4%: firm. Out of charge."
+}
+
+test "Enter drives over an outcrop that's been reached" {
+  var player = Player.on(["..1"])
+  expect figures(player.press("lllphhh"))[3] == "3 6"
+  expect message(player.press(enter)) == "Drove 3 steps, for 6 charge. Slip was 4%: firm."
+}
+
+test "a refusal's reason stays until the goal or the choice changes, or PLAN closes" {
+  var player = Player.on([".1"]), patient = Player.on([".1"])
+  refused = player.press("p1" + enter)
+  for keys in ["1", "k", "g", "vv", "??", enter] { expect player.press(keys) == refused }
+
+  change = each("l", "2", "e", "p", "pp", escape)
+  expect player.frame(change).runs() == patient.frame("p1" + change).runs()
+}
+
+test "PLAN shows whole at 80 by 23 with no colors, and Enter is dropped in a smaller window" {
+  var player = Player.new(App.at_site(4217), (80, 23))
+  frame = player.frame("thtlp3")
+  screen = "\n" + on_terminal(frame, :no_color)  // The helpers count on a blank line.
+  expect figures(screen) == ["- -", "- -", "12 ~27", "2 4"]
+  expect panel(screen)[8] == "Wheels free" and panel(screen)[15].starts_with("mauve")
+  expect screen.lines()[21..24] == [
+    "12 steps: 3 measured, 7 estimated, 2 unknown.",
+    "Enter stops with the wheels free.",
+    plan_keys,
+  ]
+
+  player.session.resize((80, 13))
+  _ = player.frame(enter)
+  player.session.resize((80, 23))
+  expect player.frame().runs() == frame.runs() and player.press().starts_with("Charge 141")
 }
 
 test "p opens PLAN from the DRIVE panel only" {
@@ -114,6 +240,47 @@ test "the key lines show whole" {
   var player = Player.on(["."])
   expect player.press().lines()[23]
     == "←↑↓→ drive  t test  b back  p plan  i inspect  v view  a give up  ? help  q quit"
-  expect player.press("p").lines()[23]
-    == "←↑↓→ 1 2 3 goal  s e g route  p done  v view  ? help  q quit"
+  expect player.press("p").lines()[23] == plan_keys
+}
+
+// Presses Enter in PLAN, and compares that with its row and with keying its steps. Returns whether
+// it drove.
+fn expect_enter_as_shown(edit player: Player) -> Bool {
+  before = player.app
+  var typist = Player.new(before)
+  (steps, cost) = figures(player.press("p"))[3].cut(' ')
+  _ = player.press(enter)
+  count = steps.to_int() else {
+    expect player.app.trip == before.trip
+    return false
+  }
+
+  route = before.plan(before.choice) else panic("Enter has no route")
+  for step in route.steps[..count] {
+    expect typist.press(key_for(step.direction)).contains("Drove on")
+  }
+
+  expect player.app.trip == typist.app.trip and player.app.debrief == typist.app.debrief
+  expect cost?.to_int() == before.trip.rover.charge - player.app.trip.rover.charge
+  true
+}
+
+// Generated keys seldom get as far as Enter.
+test "Enter does as its row says, and as its steps' keys would, all over a map" {
+  var rng = random.new(each(0..4))
+  var trip = Expedition.new(patchwork(edit rng), 10_000), leg_count = 0
+  for _ in 0..60 {
+    for _ in 0..10 {
+      move = wander(trip, edit rng)
+      trip = after_move(trip, move)
+    }
+
+    var player = Player.new(App.new(7, trip))
+    player.app.aim_at(at(rng.below(grid.columns), rng.below(grid.rows)))
+    player.app.choose(Risk.all[rng.below(3)])
+    if expect_enter_as_shown(edit player) { leg_count += 1 }
+    trip = player.app.trip
+  }
+
+  expect leg_count >= 10
 }

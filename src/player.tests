@@ -1,4 +1,5 @@
 // Plays the game through its keys and its screen, with no terminal.
+import colors { ColorSupport }
 import extra/term_ui as ui
 import extra/tui { Frame }
 import ./app { App }
@@ -50,6 +51,7 @@ pub table Key | typed: Str | direction: Direction? {
   one         | "1"        | none
   two         | "2"        | none
   three       | "3"        | none
+  enter       | "\r"       | none
   help        | "?"        | none
   escape      | "\x1b"     | none
 }
@@ -67,4 +69,16 @@ pub fn keys_for(move: Move) -> Text {
     :test_wheel(direction) => "t{key_for(direction)}"
     :back_out => "b"
   }
+}
+
+pub fn is_dim(frame: Frame, row: Str) -> Bool {
+  runs = frame.runs().flat_map(line => line)
+  found = runs.first_where(run => run.text.contains(row)) else panic("{row} isn't on the screen")
+  found.style.dim
+}
+
+pub fn on_terminal(frame: Frame, palette: ColorSupport) -> Text {
+  var pane = tui.Pane.new(80, 24, 0)
+  _ = pane.push(frame.runs().map(runs => tui.format_runs(runs, palette)).join("\r\n"))
+  pane.frame(0).text()
 }

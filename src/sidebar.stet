@@ -88,6 +88,8 @@ pub fn routes(app: App) {
       pointer = if risk == app.choice { ">" } else { " " }
       route_row("{pointer}{risk_key(risk)} {risk}", app.plan(risk), charge)
     }
+
+    route_row(" Enter", app.leg()?.plan, charge)
   })
 
   wheel_rows(app.trip.rover.depth)

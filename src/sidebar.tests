@@ -1,9 +1,8 @@
 import random
-import extra/tui { Frame }
 import ./app { App }
 import ./expedition { after_move }
 import ./fixtures { at, under_way }
-import ./player { Key, Player, key_for, keys_for }
+import ./player { Key, Player, is_dim, key_for, keys_for }
 
 test "each drive shows its price, its ground and what's known of its slip" {
   var player = Player.on(["..^", "./"])
@@ -88,6 +87,12 @@ fn offer(screen: Str, key: Key) -> (Move, Text)? {
   (move, "{arrow(direction)} {direction.name}")
 }
 
+// Returns the steps and the cost, or none if there are dashes.
+fn enter_row(screen: Str) -> (Int, Int)? {
+  words = (screen.cut_text(" Enter ").1 else panic("Enter has no row")).words().list()
+  (try words[0].to_int(), try words[1].to_int())
+}
+
 test "any key makes the move that the screen offers, at the price beside it, or else is free" (
   seed: u32,
   move_count: u8,
@@ -102,6 +107,13 @@ test "any key makes the move that the screen offers, at the price beside it, or 
     if offer(screen, key) is some((move, row)) {
       expected = after_move(expected, move)
       if number_after(screen, row) is some(stated) and stated <= charge { price = stated }
+    }
+
+    is_enter = key is :enter and screen.contains("PLAN        STEPS")
+    if is_enter and enter_row(screen) is some((steps, stated)) and stated <= charge {
+      route = player.app.plan(player.app.choice) else panic("Enter has no route")
+      for step in route.steps[..steps] { expected = after_move(expected, :drive(step.direction)) }
+      price = stated
     }
 
     screen = player.press(key.typed)
@@ -139,12 +151,6 @@ test "the panel says at what slip sunken wheels will spin" {
   var player = Player.on([".T"])
   screen = player.press("tl".repeat(depth))
   expect screen.contains("Wheels sunk {depth} ") and screen.contains("They'll spin {warning}")
-}
-
-fn is_dim(frame: Frame, row: Str) -> Bool {
-  runs = frame.runs().flat_map(line => line)
-  found = runs.first_where(run => run.text.contains(row)) else panic("{row} isn't on the screen")
-  found.style.dim
 }
 
 test "a move that takes the last of the charge isn't dim" {

@@ -124,6 +124,7 @@ fn handle_planning(edit app: App) {
     if ui.is_pressed(:char(sidebar.risk_key(risk))) { app.choose(risk) }
   }
 
+  if ui.is_pressed(:enter) { app.drive_leg() }
   if ui.is_pressed(:char('p')) { app.cancel() }
 }
 
@@ -186,7 +187,13 @@ fn key_line(app: App) -> List<Run> {
     :reading_help(_) => []
     :testing => [("←↑↓→", "test"), ("t", "cancel")]
     :inspecting(_) => [("←↑↓→", "look"), ("i", "done"), ("v", "view")]
-    :planning => [("←↑↓→ 1 2 3", "goal"), ("s e g", "route"), ("p", "done"), ("v", "view")]
+    :planning => [
+      ("←↑↓→ 1 2 3", "goal"),
+      ("s e g", "route"),
+      ("Enter", "drive"),
+      ("p", "done"),
+      ("v", "view"),
+    ]
   }
 
   (keys + [("?", "help"), ("q", "quit")]).flat_map(((key, action)) => legend.entry(key, action))
