@@ -5,13 +5,11 @@ import ./slip { soft_from, trap_from }
 import ./wheels
 
 pub fn draw() {
-  ui.text(
-    "Drive onto all three outcrops before the charge runs out. Nobody knows how firm this ground is, so trust the wheels."
-  )
+  ui.text("Drive onto all three outcrops before the charge runs out. Trust the wheels.")
   ui.label("")
   topic(
     "The map",
-    "Ground with the same color, ripple and slope always slips the same. Each measurement also gives an estimate for ground of that color within one step of ripple and slope. Estimates can be wrong.",
+    "Ground with the same color, ripple and slope always slips the same. A measurement also estimates ground of that color within one step of ripple and slope. Estimates can be wrong.",
   )
   topic(
     "Sinking",
@@ -23,9 +21,13 @@ pub fn draw() {
     "Test with one wheel, for {wheels.test_price}. A trap sinks the rover by just 1.",
   )
   topic("b", "Back out, one step along your tracks. It always frees you.")
+  topic(
+    "p",
+    "Plan a route. Directions or 1, 2 and 3 move the goal, and s, e or g chooses the sure route, the estimated one or the gamble.",
+  )
+  topic("Enter", "In PLAN, drive the chosen route's measured start.")
   topic("i", "Inspect any cell, and see the samples behind its prediction.")
   topic("v", "Switch between the hazard map and the camera.")
-  ui.label("")
   ui.label("Press ? or Esc to go back.", style: Style { dim: true })
 }
 

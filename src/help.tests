@@ -12,6 +12,13 @@ test "the whole of the help fits, and no key drives while it's open" {
   expect player.press("l").contains("Drove on")
 }
 
+test "the help gives the keys for planning, and covers no message even at 80 by 23" {
+  var player = Player.new(App.at_site(4217), (80, 23))
+  (before, screen) = (player.press(), player.press("?"))
+  expect screen.contains(each("│ p  ", "1, 2 and 3", "s, e", "or g", "│ Enter  ", "to go back."))
+  expect screen.lines()[20..22] == before.lines()[20..22]
+}
+
 test "q quits from the help too" {
   var player = Player.on(["."])
   _ = player.press("?q")

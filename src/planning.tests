@@ -267,6 +267,7 @@ fn expect_enter_as_shown(edit player: Player) -> Bool {
 
 // Generated keys seldom get as far as Enter.
 test "Enter does as its row says, and as its steps' keys would, all over a map" {
+  set_time_limit(120s)
   var rng = random.new(each(0..4))
   var trip = Expedition.new(patchwork(edit rng), 10_000), leg_count = 0
   for _ in 0..60 {

@@ -29,6 +29,10 @@ fn main() {
   wait_for(terminal, edit screen, "site 1")
   terminal.add("l".bytes)
   wait_for(terminal, edit screen, "Slip was")
+  terminal.add("bpl".bytes)
+  wait_for(terminal, edit screen, "Enter stops with the wheels")
+  terminal.add("\r".bytes)
+  wait_for(terminal, edit screen, "Drove 1 step,")
   terminal.add("ay".bytes)
   wait_for(terminal, edit screen, "was bedrock")
   terminal.add("q".bytes)
