@@ -31,6 +31,7 @@ pub fn draw(edit frame: Frame, app: App) {
   }
 }
 
+// `route` is the planned one, or at an ending it's par's.
 fn tile(app: App, cell: Cell, evidence: [Sample], route: [Cell]) -> Tile {
   trip = app.trip
   if evidence.find_where(sample => sample.cell == cell) is some(index) {
@@ -55,7 +56,7 @@ fn tile(app: App, cell: Cell, evidence: [Sample], route: [Cell]) -> Tile {
     tiles.rated(look, forecast.rating(trip.forecast(cell)), has_tracks)
   }
 
-  if app.mode is :planning and route.has(cell) { tiles.planned(ground, is_photo) } else { ground }
+  if app.debrief is none and route.has(cell) { tiles.planned(ground, is_photo) } else { ground }
 }
 
 // Until the end, each cell is drawn the same whatever the soil is.

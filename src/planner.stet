@@ -19,6 +19,15 @@ pub fn best(trip: Expedition, risk: Risk, goal: Cell) -> Plan? {
   Search.settled(Survey.new(trip), risk, goal).follow()
 }
 
+// Planning never uses the hidden soil.
+pub proof fn twins_plan_alike(a: Expedition, b: Expedition, risk: Risk, goal: Cell) {
+  require a.is_twin_of(b)
+
+  claim best(a, risk, goal) == best(b, risk, goal)
+
+  survey.twins_survey_alike(a, b)
+}
+
 // A route's price, its unknown steps and its estimated steps. The lowest is best.
 type Score = (Int, Int, Int)
 

@@ -3,7 +3,7 @@
 import ./grid { Cell, Direction }
 import ./rover { Move, Quote, Report, Rover }
 import ./site { Site }
-import ./terrain { Terrain }
+import ./terrain { Slope, Terrain }
 
 // Whether this is the ground that the move would touch, and its price. It's none just when the move
 // has nowhere to go.
@@ -23,15 +23,19 @@ spec fn target(rover: Rover, move: Move) -> Cell? {
   }
 }
 
-spec fn price(terrain: Terrain, rover: Rover, move: Move, onto: Cell) -> Int {
-  climb = match terrain.look(onto).slope {
+pub spec fn drive_price(depth: Int, onto: Slope) -> Int {
+  climb = match onto {
     :flat => 0
     :tilted => 1
     :steep => 2
   }
 
+  2 + climb + 2 * depth
+}
+
+spec fn price(terrain: Terrain, rover: Rover, move: Move, onto: Cell) -> Int {
   match move {
-    :drive(_) => 2 + climb + 2 * rover.depth
+    :drive(_) => drive_price(rover.depth, terrain.look(onto).slope)
     :test_wheel(_) => 2
     :back_out => 2 + 2 * rover.depth
   }
@@ -47,7 +51,7 @@ pub spec fn can_travel(terrain: Terrain, rover: Rover) -> Bool {
     or any direction: Direction { can_pay(terrain, rover, :drive(direction)) }
 }
 
-spec fn spins(depth: Int, slip: Int) -> Bool {
+pub spec fn spins(depth: Int, slip: Int) -> Bool {
   match depth {
     0 => false
     1 => slip >= 60
@@ -57,7 +61,7 @@ spec fn spins(depth: Int, slip: Int) -> Bool {
   }
 }
 
-spec fn depth_after_rolling(depth: Int, slip: Int) -> Int {
+pub spec fn depth_after_rolling(depth: Int, slip: Int) -> Int {
   if slip < 30 { 0 } else if slip < 60 { depth + 1 } else { depth + 3 }
 }
 
