@@ -3,6 +3,8 @@ import ./expedition { Expedition }
 import ./grid { Cell, Direction, columns, rows }
 import ./survey { Certainty, Risk, Stance, Step, Survey }
 
+part proofs/planner
+
 pub data Plan { steps: List<Step> }
 
 pub fn Plan.price(self) -> Int { @steps.sum(step => step.price) }
@@ -14,9 +16,68 @@ pub fn Plan.count(self, certainty: Certainty) -> Int {
 // Returns the cells that the route enters.
 pub fn Plan.cells(self) -> List<Cell> { @steps.map(step => step.to.cell) }
 
+// Whether the steps are a route of this kind, which ends on the goal.
+pub spec fn is_route(map: Survey, risk: Risk, from: Stance, goal: Cell, steps: [Step]) -> Bool {
+  if steps.size == 0 { return from.cell == goal }
+  map.is_step(risk, from, steps[0]) and is_route(map, risk, steps[0].to, goal, steps[1..])
+}
+
+spec fn score_of(steps: [Step]) -> (Int, Int, Int) {
+  (
+    steps.sum(step => step.price),
+    steps.count(step => step.onto.certainty is :unknown),
+    steps.count(step => step.onto.certainty is :estimated),
+  )
+}
+
+// Whether the two are the same, or `steps` has the earlier direction where they first differ.
+spec fn wins_tie(steps: [Step], other: [Step]) -> Bool {
+  if steps.size == 0 or other.size == 0 { return steps.size == other.size }
+  if steps[0] == other[0] { return wins_tie(steps[1..], other[1..]) }
+  (steps[0].direction, other[0].direction) is (:north, :south | :west | :east)
+    | (:south, :west | :east)
+    | (:west, :east)
+}
+
+spec fn is_as_good(steps: [Step], other: [Step]) -> Bool {
+  if score_of(steps) == score_of(other) {
+    wins_tie(steps, other)
+  } else {
+    score_of(steps) < score_of(other)
+  }
+}
+
 // Returns none if there's no route that takes only this much risk.
 pub fn best(trip: Expedition, risk: Risk, goal: Cell) -> Plan? {
-  Search.settled(Survey.new(trip), risk, goal).follow()
+  spec map = Survey.new(trip)
+  claim if result is some(plan) { is_route(map, risk, map.start, goal, plan.steps) }
+
+  // No route is missed, and none is cheaper or should have won a tie.
+  claim every other: List<Step> {
+    if is_route(map, risk, map.start, goal, other) {
+      result is some(plan) and is_as_good(plan.steps, other)
+    }
+  }
+
+  search = Search.settled(Survey.new(trip), risk, goal)
+  start = search.map.start
+  prove every other: List<Step> {
+    if is_route(map, risk, start, goal, other) {
+      search.score_from(start) is some(score) and score <= score_of(other)
+    }
+  } by {
+    no_route_scores_lower(search, start, other)
+  }
+
+  steps = try search.follow(start)
+  proof ways_make_a_route(search, start, steps)
+  prove every other: List<Step> {
+    if is_route(map, risk, start, goal, other) { is_as_good(steps, other) }
+  } by {
+    ways_win_ties(search, start, steps, other)
+  }
+
+  Plan { steps }
 }
 
 // Planning never uses the hidden soil.
@@ -49,6 +110,10 @@ const stance_count = rows * columns * depth_count
 
 type StanceNumber = Int where 0 <= it < stance_count
 
+fn number_of(stance: Stance) -> Int {
+  (stance.cell.row * columns + stance.cell.column) * depth_count + stance.depth
+}
+
 fn stance_numbered(number: StanceNumber) -> Stance {
   place = number / depth_count
   Stance {
@@ -62,8 +127,7 @@ fn stance_numbered(number: StanceNumber) -> Stance {
 type Search { map: Survey, risk: Risk, goal: Cell, ways: [Way?; stance_count] }
 
 fn Search.way_from(self, from: Stance) -> Way? {
-  if from.depth >= depth_count { return none }
-  @ways[(from.cell.row * columns + from.cell.column) * depth_count + from.depth]
+  if from.depth < depth_count { @ways[number_of(from)] } else { none }
 }
 
 fn Search.score_from(self, from: Stance) -> Score? {
@@ -72,6 +136,8 @@ fn Search.score_from(self, from: Stance) -> Score? {
 
 // Improves each way by those of its neighbors, until none changes.
 fn Search.settled(map: Survey, risk: Risk, goal: Cell) -> Search {
+  claim result.is_settled() and result.map == map and result.risk == risk and result.goal == goal
+
   var search = Search { map, risk, goal, ways: [none; stance_count] }
   while search.improve() {}
   search
@@ -79,8 +145,16 @@ fn Search.settled(map: Survey, risk: Risk, goal: Cell) -> Search {
 
 // Returns whether any way changed.
 fn Search.improve(edit self) -> Bool {
+  claim result or @is_settled()
+
   var has_changed = false
   for number in 0..stance_count {
+    invariant has_changed or every from: Stance {
+      if from.depth < depth_count and number_of(from) < number {
+        @is_best_way(from, @way_from(from))
+      }
+    }
+
     way = @best_way(stance_numbered(number))
     if way != @ways[number] {
       @ways[number] = way
@@ -104,13 +178,13 @@ fn Search.best_way(self, from: Stance) -> Way? {
   found
 }
 
-fn Search.follow(self) -> Plan? {
-  var steps = List<Step>(), here = @map.start
-  while here.cell != @goal {
-    way = try @way_from(here)
-    steps.push(way.first)
-    here = way.first.to
-  }
+fn Search.follow(self, from: Stance) -> List<Step>? {
+  proved require @is_settled()
+  claim (result is none) == (@score_from(from) is none)
+  claim if result is some(steps) { @is_followed(from, steps) }
 
-  Plan { steps }
+  if from.cell == @goal { return [] }
+  first = try @way_from(from)?.first
+  rest = try @follow(first.to)
+  [first] + rest
 }
