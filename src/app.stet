@@ -3,14 +3,14 @@
 import ./expedition { Expedition, Outcome, after_move }
 import ./forecast { Forecast }
 import ./grid { Cell, Direction }
-import ./leg { Leg, measured_start }
+import ./leg { Leg, measured_start, measured_steps_come_true, stance_before, stance_of }
 import ./mission
 import ./planner { Plan }
 import ./route { Route }
 import ./rover { Move, Refusal, Report }
 import ./rules
 import ./site { Site }
-import ./survey { Risk }
+import ./survey { Risk, Step, Survey }
 
 // The last thing that happened. A move comes with what the map had said before it.
 pub type News =
@@ -98,7 +98,16 @@ pub fn App.goal(self) -> Cell { @last_goal else @trip.rover.cell }
 
 pub fn App.plan(self, risk: Risk) -> Plan? { planner.best(@trip, risk, @goal()) }
 
-pub fn App.leg(self) -> Leg? { measured_start(@trip, try @plan(@choice)) }
+pub fn App.leg(self) -> Leg? {
+  spec steps = planner.best(@trip, @choice, @goal())?.steps else []
+  claim (result is none) == (steps.size == 0 or steps[0].onto.certainty is not :measured)
+  claim if result is some(found) { found.is_start_of(@trip, steps) and found.is_safe(@trip) }
+
+  chosen = try @plan(@choice)
+  found = try measured_start(@trip, chosen)
+  proof measured_steps_come_true(@trip, Survey.new(@trip), @choice, @goal(), chosen.steps, found)
+  found
+}
 
 pub fn App.begin_planning(edit self) {
   @last_goal = @goal()
@@ -185,14 +194,84 @@ pub fn App.back_out(edit self) {
   @attempt(:back_out)
 }
 
+// Why Enter can't drive the leg that its row shows, or none if it can.
+spec fn refusal_of_leg(trip: Expedition, shown: Leg?) -> Refusal? {
+  if trip.outcome() is not none { return :expedition_over }
+  found = shown else return :no_measured_step
+  if found.plan.steps.sum(step => step.price) > trip.rover.charge {
+    :too_little_charge
+  } else {
+    none
+  }
+}
+
 pub fn App.drive_leg(edit self) {
+  spec before = old self
+  spec shown = before.leg()
+  spec reason = refusal_of_leg(before.trip, shown)
+
+  // A refusal changes nothing but the message.
+  claim if reason is not none { identical(self, App { ..before, leg_refusal: reason }) }
+
+  claim if reason is none and shown is some(driven) {
+    @has_driven(before.trip, driven) and @news == :drove(driven)
+  }
+
+  claim if reason is none and shown is some(driven) {
+    @trip == after_steps(before.trip, driven.plan.steps)
+  }
+
   driven = @payable_leg() catch refusal {
     @leg_refusal = refusal
     return
   }
 
-  for step in driven.plan.steps { @attempt(:drive(step.direction)) }
+  @drive(driven)
   @news = :drove(driven)
+}
+
+// Returns the expedition after each step has been keyed in turn.
+spec fn after_steps(trip: Expedition, steps: [Step]) -> Expedition {
+  last = steps.last() else return trip
+  after_move(after_steps(trip, steps[..steps.size - 1]), :drive(last.direction))
+}
+
+// Whether the rover has paid the leg's price, and arrived with no spin, as its report will say.
+spec fn App.has_driven(self, before: Expedition, driven: Leg) -> Bool {
+  steps = driven.plan.steps
+  @trip.rover.charge == before.rover.charge - steps.sum(step => step.price)
+    and @trip.rover.tracks.size == before.rover.tracks.size + steps.size
+    and stance_of(@trip) == stance_before(stance_of(before), steps, steps.size)
+    and (@trip.reached != before.reached) == (driven.stop is :outcrop)
+    and @mode is :driving
+    and (@debrief is none) == (@trip.outcome() is none)
+}
+
+fn App.drive(edit self, driven: Leg) {
+  proved require driven.is_safe(@trip), refusal_of_leg(@trip, driven) is none
+  claim @has_driven(old @trip, driven)
+  claim @trip == after_steps(old @trip, driven.plan.steps)
+
+  spec before = @trip
+  steps = driven.plan.steps
+  for at, step in steps {
+    invariant @trip == after_steps(before, steps[..at])
+    invariant @trip.hidden_site() == before.hidden_site()
+    invariant @trip.rover.charge == before.rover.charge - steps[..at].sum(done => done.price)
+    invariant @trip.rover.tracks.size == before.rover.tracks.size + at
+    invariant stance_of(@trip) == stance_before(stance_of(before), steps, at)
+    invariant (@trip.reached != before.reached) == (at == steps.size and driven.stop is :outcrop)
+    invariant @trip.outcome() != some(:abandoned)
+    invariant at == 0 or @mode is :driving and (@debrief is none) == (@trip.outcome() is none)
+
+    prove every other in steps { other.price >= 0 }
+    prove steps[..at + 1].sum(done => done.price) <= steps.sum(done => done.price)
+    prove step.price <= @trip.rover.charge
+    prove leg.comes_true(@trip.hidden_site(), stance_of(@trip), step)
+    prove @trip.outcome() is none
+    prove @trip.refusal_of(:drive(step.direction)) is none
+    @attempt(:drive(step.direction))
+  }
 }
 
 fn App.payable_leg(self) -> Leg {
