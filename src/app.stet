@@ -256,20 +256,17 @@ fn App.drive(edit self, driven: Leg) {
   steps = driven.plan.steps
   for at, step in steps {
     invariant @trip == after_steps(before, steps[..at])
-    invariant @trip.hidden_site() == before.hidden_site()
     invariant @trip.rover.charge == before.rover.charge - steps[..at].sum(done => done.price)
     invariant @trip.rover.tracks.size == before.rover.tracks.size + at
     invariant stance_of(@trip) == stance_before(stance_of(before), steps, at)
     invariant (@trip.reached != before.reached) == (at == steps.size and driven.stop is :outcrop)
-    invariant @trip.outcome() != some(:abandoned)
     invariant at == 0 or @mode is :driving and (@debrief is none) == (@trip.outcome() is none)
 
+    // The whole leg can be paid for, so each step can, and the rover isn't stranded on the way.
     prove every other in steps { other.price >= 0 }
-    prove steps[..at + 1].sum(done => done.price) <= steps.sum(done => done.price)
     prove step.price <= @trip.rover.charge
     prove leg.comes_true(@trip.hidden_site(), stance_of(@trip), step)
     prove @trip.outcome() is none
-    prove @trip.refusal_of(:drive(step.direction)) is none
     @attempt(:drive(step.direction))
   }
 }

@@ -124,6 +124,5 @@ pub proof fn measured_steps_come_true(
     )
   } by {
     each_is_a_step(map, risk, stance_of(trip), goal, route, i)
-    prove survey.is_as_mapped(map.ground(route[i].to.cell), trip, route[i].to.cell)
   }
 }

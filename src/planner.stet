@@ -86,6 +86,7 @@ pub proof fn twins_plan_alike(a: Expedition, b: Expedition, risk: Risk, goal: Ce
 
   claim best(a, risk, goal) == best(b, risk, goal)
 
+  // The search is given nothing but the survey.
   survey.twins_survey_alike(a, b)
 }
 

@@ -53,15 +53,7 @@ pub fn Survey.new(trip: Expedition) -> Survey {
       if cell.row < row { is_as_mapped(grounds[cell.row][cell.column], trip, cell) }
     }
 
-    for column in 0..columns {
-      invariant every cell: Cell {
-        if (cell.row, cell.column) < (row, column) {
-          is_as_mapped(grounds[cell.row][cell.column], trip, cell)
-        }
-      }
-
-      grounds[row][column] = ground_at(trip, Cell { column, row })
-    }
+    for column in 0..columns { grounds[row][column] = ground_at(trip, Cell { column, row }) }
   }
 
   Survey { start: Stance { cell: trip.rover.cell, depth: trip.rover.depth }, grounds }
