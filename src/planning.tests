@@ -176,6 +176,16 @@ test "Enter drives over an outcrop that's been reached" {
   expect message(player.press(enter)) == "Drove 3 steps, for 6 charge. Slip was 4%: firm."
 }
 
+test "Enter drives a route that winds over the whole map, and its report and the win show whole" {
+  (lane, wall) = (".".repeat(18), "T".repeat(17))
+  bend: List<Str> = ["{wall}.", lane, ".{wall}", lane]
+  var player = Player.on([".12"] + bend + bend + bend + bend[..3] + ["{lane[1..]}3"], 400)
+  expect figures(player.press("llp3s")) == ["167 334", "167 334", "31 ~62", "167 334"]
+  expect message(player.press(enter))
+    == "Drove 167 steps, for 334 charge. Slip was 4%: firm. That's all three outcrops!\n"
+      + "This is the ground as it really was. Your tracks are underlined."
+}
+
 test "a refusal's reason stays until the goal or the choice changes, or PLAN closes" {
   var player = Player.on([".1"]), patient = Player.on([".1"])
   refused = player.press("p1" + enter)
