@@ -18,6 +18,8 @@ None.
 12. **Enter costs exactly what its row showed, and never spins.** It leaves the expedition just as keying its steps one by one would.
 13. **Planning is free,** and uses only what the map knows, never the hidden soil.
 14. **No route of the same kind is cheaper than the one shown,** and I'm told that there's none only when there's none.
+15. **If I could really get to the goal by driving alone, daring has a route,** and its cost is no more than that drive's would be.
+16. **Whenever the gamble has a route, daring has one that costs no more.**
 
 ## Other rules
 - A move's stated cost is the price on the screen before the key is pressed.
@@ -39,11 +41,12 @@ None.
 - The rover is stranded when it can't pay for any drive or to back out, even if it could still pay for a test.
 - A stranded rover's last report ends with "Out of charge." at 0, and "Charge too low." with any more. That line and the caption under it show whole, so the one report that wouldn't fit, of a spin at a trap for 100 or more, drops its comma.
 - After a refusal during a wheel test, even of `b`, the message gives the reason and then "Test which way?". A test that's begun afresh has its usual prompt. Any move that isn't refused ends the test.
-- PLAN opens from the DRIVE panel only. In it `t`, `b`, `i` and `a` do nothing.
+- PLAN opens from the DRIVE panel only. In it `t`, `b`, `i` and `a` do nothing. Outside it, `d` and Enter do nothing.
 - A try's first PLAN has the goal on the rover, and gamble chosen. Later ones keep the last goal and choice, even if the goal was never moved.
-- A sure route steps only onto measured ground, an estimated one also onto estimated ground, and a gamble anywhere, taking unknown ground to slip 0%. An outcrop's ground counts like any other.
-- A route is the cheapest series of drives that ends on the goal. It starts with the wheels as they are, goes by each cell's predicted slip, has no step that would spin, and may enter a cell twice. A goal on the rover takes 0 steps, however deep the wheels are.
+- A sure route steps only onto measured ground, an estimated one also onto estimated ground, and a gamble anywhere, taking unknown ground to slip 0%. A daring route also steps anywhere, and takes both estimated and unknown ground to slip 0%. An outcrop's ground counts like any other.
+- A route is the cheapest series of drives that ends on the goal. It starts with the wheels as they are, goes by each cell's predicted slip or the 0% that its kind assumes, has no step that would spin, and may enter a cell twice. A goal on the rover takes 0 steps, however deep the wheels are.
 - Ties between routes go to fewer unknown steps, then fewer estimated ones, then by the first step that differs: north, south, west, east.
+- Daring's steps onto estimated ground still count as estimated, in its ties and its messages.
 - A route's cost has `~` if any step is unmeasured. A row of PLAN is dim if its cost exceeds the charge, or if it has dashes, as in the DRIVE panel.
 - The cells that the chosen route enters begin with `••`, in the camera too, and keep their last character and tint. The rover and the outcrops cover the dots, and the goal has the inspector's cursor.
 - Enter drives the chosen route until the next step is unmeasured, or it's on an outcrop not yet reached, or at the goal. Its report gives the steps, their cost and the last one's slip, and then the outcrop or else the way that the route goes on.
