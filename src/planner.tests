@@ -12,22 +12,23 @@ fn after(lines: [Str], moves: [Move]) -> Expedition {
 test "each kind of route steps only onto the ground that it may" {
   trip = after(["../^"], [:test_wheel(:east)])
   (column, prices): (grid.Column, List<Int?>) =
-    each((1, [2, 2, 2]), (2, [none, 5, 5]), (3, [none, none, 9]))
+    each((1, [2, 2, 2, 2]), (2, [none, 5, 5, 5]), (3, [none, none, 9, 9]))
   expect Risk.all.map(risk => best(trip, risk, at(column, 0))?.price()) == prices
 }
 
 test "a tie goes to fewer unknown steps, then fewer estimated ones, then the earlier direction" {
   look_east = [Move.test_wheel(:east)]
-  expect spelled(best(after([".."], look_east), :gamble, at(1, 1))) == "se"
-  expect spelled(best(after(["..", "s."], look_east), :gamble, at(1, 1))) == "es"
+  risk = each(Risk.gamble, :daring)
+  expect spelled(best(after([".."], look_east), risk, at(1, 1))) == "se"
+  expect spelled(best(after(["..", "s."], look_east), risk, at(1, 1))) == "es"
 
   // Two estimated steps up a tilt cost as much as one unknown step up a steep slope.
-  expect spelled(best(after(["..", "^/", "./"], look_east), :gamble, at(1, 3))) == "esss"
+  expect spelled(best(after(["..", "^/", "./"], look_east), risk, at(1, 3))) == "esss"
 
   var grainy = site_of([])
   grainy.terrain.looks[1][0].ripple = :grainy
   trip = after_move(Expedition.new(grainy, 100), :test_wheel(:east))
-  expect spelled(best(trip, each(:estimated, :gamble), at(1, 1))) == "es"
+  expect spelled(best(trip, each(:estimated, risk), at(1, 1))) == "es"
 }
 
 test "a route enters a cell twice to free the wheels" {
@@ -61,7 +62,8 @@ fn plain_best(trip: Expedition, risk: Risk, goal: Cell) -> Trail? {
     for rank, direction in [Direction.north, :south, :west, :east] {
       cell = from.toward(direction) else continue
       prediction = trip.forecast(cell)
-      slip = prediction?.slip else 0
+      is_doubted = risk is :daring and prediction?.is_measured == false
+      slip = if is_doubted { 0 } else { prediction?.slip else 0 }
       if depth > 3 or slip >= [100, 60, 40, 20][depth] { continue }
 
       var trail = trails.get((from, depth)) else panic("a stop has no trail")
@@ -69,7 +71,7 @@ fn plain_best(trip: Expedition, risk: Risk, goal: Cell) -> Trail? {
       trail.directions.push(rank)
       if prediction is none { trail.unknown += 1 }
       if prediction?.is_measured == false { trail.estimated += 1 }
-      if trail.unknown > 0 and risk is not :gamble { continue }
+      if trail.unknown > 0 and risk is not :gamble | :daring { continue }
       if trail.estimated > 0 and risk is :sure { continue }
 
       stop = (cell, if slip < 30 { 0 } else if slip < 60 { depth + 1 } else { depth + 3 })

@@ -10,7 +10,7 @@ import ./survey { Risk }
 
 const escape = "\x1b"
 const enter = "\r"
-const plan_keys = "←↑↓→ 1 2 3 goal  s e g route  Enter drive  p done  v view  ? help  q quit"
+const plan_keys = "←↑↓→ 1 2 3 goal  s e g d route  Enter drive  p done  v view  ? help  q quit"
 
 fn at_4217() -> Player { Player.new(App.at_site(4217)) }
 
@@ -26,19 +26,19 @@ fn panel(screen: Str) -> List<Text> {
 fn figures(screen: Str) -> List<Text> {
   lines = panel(screen)
   expect lines[0] == "PLAN        STEPS  COST"
-  lines[1..5].map(line => line.words().list().last_items(2).join(" "))
+  lines[1..6].map(line => line.words().list().last_items(2).join(" "))
 }
 
 fn message(screen: Str) -> Text { screen.lines()[21..23].join("\n").trim() }
 
-test "the first PLAN has the goal on the rover, and only a gamble leads over unknown ground" {
+test "the first PLAN has the goal on the rover, and only gamble and daring cross unknown ground" {
   var player = at_4217()
   var screen = player.press("p")
-  expect figures(screen) == ["0 0", "0 0", "0 0", "- -"]
+  expect figures(screen) == ["0 0", "0 0", "0 0", "0 0", "- -"]
   expect message(screen) == "0 steps: 0 measured, 0 estimated, 0 unknown."
 
   screen = player.press("1")
-  expect figures(screen) == ["- -", "- -", "13 ~30", "- -"]
+  expect figures(screen) == ["- -", "- -", "13 ~30", "13 ~30", "- -"]
   expect message(screen) == "13 steps: 0 measured, 0 estimated, 13 unknown."
   expect spelled(player.app.plan(:gamble)) == "nnnnnnnnnnnee" and screen.count("••?") == 12
 
@@ -53,11 +53,12 @@ test "the first PLAN has the goal on the rover, and only a gamble leads over unk
 test "a sure route frees its wheels on the way, where the others take a shortcut" {
   var player = at_4217()
   var screen = player.press("thtlpklll")
-  expect panel(screen)[..5] == [
+  expect panel(screen)[..6] == [
     "PLAN        STEPS  COST",
     " s sure         6    24",
     " e estimated    4   ~14",
     ">g gamble       4   ~14",
+    " d daring       4   ~14",
     " Enter          -     -",
   ]
   expect message(screen) == "4 steps: 3 measured, 1 estimated, 0 unknown."
@@ -80,7 +81,7 @@ test "a sure route frees its wheels on the way, where the others take a shortcut
 test "a gamble leads on toward an outcrop, and a retry forgets the goal" {
   var player = at_4217(), fresh = at_4217()
   var screen = player.press("thtlp3")
-  expect figures(screen) == ["- -", "- -", "12 ~27", "2 4"]
+  expect figures(screen) == ["- -", "- -", "12 ~27", "12 ~27", "2 4"]
   expect message(screen)
     == "12 steps: 3 measured, 7 estimated, 2 unknown.\nEnter stops with the wheels free."
   expect spelled(player.app.plan(:gamble)) == "wnwnwnnnwnww"
@@ -91,7 +92,7 @@ test "a gamble leads on toward an outcrop, and a retry forgets the goal" {
     == "Drove 2 steps, for 4 charge. Slip was 10%: firm.\n"
       + "The route goes on west, onto estimated ground."
 
-  expect figures(player.press("kp"))[1..] == ["9 ~20", "9 ~20", "3 8"]
+  expect figures(player.press("kp"))[1..] == ["9 ~20", "9 ~20", "9 ~20", "3 8"]
   expect player.app.goal() == player.app.trip.outcrops()[2]
 
   _ = player.press(each("", "s") + escape)
@@ -102,7 +103,7 @@ test "buried wheels have no route, and the keys that would free them do nothing 
   var player = at_4217()
   screen = player.press("llllp1")
   expect screen.starts_with("Charge 125") and screen.contains("Wheels sunk 4")
-  expect figures(screen) == ["- -", "- -", "- -", "- -"]
+  expect figures(screen) == ["- -", "- -", "- -", "- -", "- -"]
   expect message(screen) == "No such route from here."
   for keys in ["b", "t", "i", "a", "??"] { expect player.press(keys) == screen }
 
@@ -114,12 +115,12 @@ test "buried wheels have no route, and the keys that would free them do nothing 
 test "Enter stops on an outcrop, and before unknown ground" {
   var player = at_4217()
   expect player.press("hkhkhkhhkhkkklllllklllk").starts_with("Charge  94")
-  expect figures(player.press("pkkkk"))[2..] == ["4 ~8", "2 4"]
+  expect figures(player.press("pkkkk"))[2..] == ["4 ~8", "4 ~8", "2 4"]
   expect message(player.press(enter))
     == "Drove 2 steps, for 4 charge. Slip was 15%: firm.\nOutcrop reached!"
   expect player.app.trip.rover.cell == player.app.trip.outcrops()[0]
 
-  expect figures(player.press("p2"))[2..] == ["14 ~28", "11 22"]
+  expect figures(player.press("p2"))[2..] == ["14 ~28", "14 ~28", "11 22"]
   screen = player.press(enter)
   expect screen.starts_with("Charge  68")
   expect message(screen)
@@ -130,7 +131,7 @@ test "Enter stops on an outcrop, and before unknown ground" {
 test "Enter wins on the last outcrop, short of the goal" {
   var player = at_4217()
   expect player.press("hkhkhkhhkhkkklllllklllkkkhhkkkhhhhhkhh").starts_with("Charge  64")
-  expect figures(player.press("phh")) == ["2 4", "2 4", "2 4", "1 2"]
+  expect figures(player.press("phh")) == ["2 4", "2 4", "2 4", "2 4", "1 2"]
 
   screen = player.press(enter)
   expect screen.starts_with("Charge  62") and screen.contains("MISSION COMPLETE")
@@ -139,14 +140,14 @@ test "Enter wins on the last outcrop, short of the goal" {
   expect player.press("p") == screen
 }
 
-const row_titles: List<Text> = ["s sure", "e estimated", "g gamble", " Enter   "]
+const row_titles: List<Text> = ["s sure", "e estimated", "g gamble", "d daring", " Enter   "]
 
 test "Enter is refused whole if the charge can't pay for it all, and a shorter leg can strand" {
   var player = at_4217()
   expect player.press("th".repeat(70) + "tl").starts_with("Charge   3")
   trip = player.app.trip
   var frame = player.frame("pll")
-  expect figures(frame.text()) == ["2 6", "2 6", "2 6", "2 6"]
+  expect figures(frame.text()) == ["2 6", "2 6", "2 6", "2 6", "2 6"]
   expect row_titles.all(title => is_dim(frame, title))
 
   var screen = player.press(enter)
@@ -154,7 +155,7 @@ test "Enter is refused whole if the charge can't pay for it all, and a shorter l
   expect panel(screen) == panel(frame.text()) and player.app.trip == trip
 
   frame = player.frame("h")
-  expect figures(frame.text()) == ["1 2", "1 2", "1 2", "1 2"]
+  expect figures(frame.text()) == ["1 2", "1 2", "1 2", "1 2", "1 2"]
   expect not row_titles.any(title => is_dim(frame, title))
 
   screen = player.press(enter)
@@ -172,7 +173,7 @@ test "a route that takes the last of the charge isn't dim, and Enter drives it" 
 
 test "Enter drives over an outcrop that's been reached" {
   var player = Player.on(["..1"])
-  expect figures(player.press("lllphhh"))[3] == "3 6"
+  expect figures(player.press("lllphhh"))[4] == "3 6"
   expect message(player.press(enter)) == "Drove 3 steps, for 6 charge. Slip was 4%: firm."
 }
 
@@ -180,7 +181,7 @@ test "Enter drives a route that winds over the whole map, and its report and the
   (lane, wall) = (".".repeat(18), "T".repeat(17))
   bend: List<Str> = ["{wall}.", lane, ".{wall}", lane]
   var player = Player.on([".12"] + bend + bend + bend + bend[..3] + ["{lane[1..]}3"], 400)
-  expect figures(player.press("llp3s")) == ["167 334", "167 334", "31 ~62", "167 334"]
+  expect figures(player.press("llp3s")) == ["167 334", "167 334", "31 ~62", "31 ~62", "167 334"]
   expect message(player.press(enter))
     == "Drove 167 steps, for 334 charge. Slip was 4%: firm. That's all three outcrops!\n"
       + "This is the ground as it really was. Your tracks are underlined."
@@ -191,7 +192,7 @@ test "a refusal's reason stays until the goal or the choice changes, or PLAN clo
   refused = player.press("p1" + enter)
   for keys in ["1", "k", "g", "vv", "??", enter] { expect player.press(keys) == refused }
 
-  change = each("l", "2", "e", "p", "pp", escape)
+  change = each("l", "2", "e", "d", "p", "pp", escape)
   expect player.frame(change).runs() == patient.frame("p1" + change).runs()
 }
 
@@ -199,7 +200,7 @@ test "PLAN shows whole at 80 by 23 with no colors, and Enter is dropped in a sma
   var player = Player.new(App.at_site(4217), (80, 23))
   frame = player.frame("thtlp3")
   screen = "\n" + on_terminal(frame, :no_color)  // The helpers count on a blank line.
-  expect figures(screen) == ["- -", "- -", "12 ~27", "2 4"]
+  expect figures(screen) == ["- -", "- -", "12 ~27", "12 ~27", "2 4"]
   expect panel(screen)[8] == "Wheels free" and panel(screen)[15].starts_with("mauve")
   expect screen.lines()[21..24] == [
     "12 steps: 3 measured, 7 estimated, 2 unknown.",
@@ -253,12 +254,110 @@ test "the key lines show whole" {
   expect player.press("p").lines()[23] == plan_keys
 }
 
+test "daring has a route where the estimates rule out every other" {
+  var player = Player.new(App.at_site(30))
+  var screen = player.press("jhbkbp2")
+  expect figures(screen) == ["- -", "- -", "- -", "18 ~51", "- -"]
+  expect screen.contains(">g gamble") and message(screen) == "No such route from here."
+
+  screen = player.press("d")
+  expect panel(screen)[..6] == [
+    "PLAN        STEPS  COST",
+    " s sure         -     -",
+    " e estimated    -     -",
+    " g gamble       -     -",
+    ">d daring      18   ~51",
+    " Enter          1     2",
+  ]
+  expect panel(screen)[8] == "Wheels free" and panel(screen)[10].starts_with("KNOWN")
+  expect spelled(player.app.plan(:daring)) == "wwwnnnn" + "w".repeat(11)
+  expect screen.count("••") == 17
+  expect screen.lines()[22..24] == ["Enter stops with the wheels sunk 3.", plan_keys]
+
+  var short = Player.new(player.app, (80, 23))
+  plain = on_terminal(short.frame(), :no_color)
+  expect plain.lines()[..23] == screen.lines()[..1] + screen.lines()[2..]
+
+  expect figures(player.press("1"))[3] == "12 ~32"
+  expect figures(player.press("3"))[3] == "21 ~59" and player.press().starts_with("Charge 165")
+}
+
+test "with nothing estimated, daring matches the gamble, and stays chosen until a retry" {
+  var player = at_4217()
+  expect figures(player.press("p1"))[2..4] == ["13 ~30", "13 ~30"]
+  expect message(player.press(enter)) == "There's no measured step to drive."
+  expect message(player.press("d")) == "13 steps: 0 measured, 0 estimated, 13 unknown."
+  expect player.press("pp").contains(">d daring")
+
+  _ = player.press(escape)
+  screen = player.press("ayrp")
+  expect screen.contains(">g gamble") and figures(screen)[..4] == ["0 0", "0 0", "0 0", "0 0"]
+}
+
+test "measured ground and buried wheels stop a daring route as they do the others" {
+  var player = at_4217(), buried = at_4217()
+  expect figures(player.press("thtlpdll")) == ["2 6", "2 6", "2 6", "2 6", "2 6"]
+  for screen in [player.press("ll"), buried.press("llllpd1")] {
+    expect figures(screen) == ["- -", "- -", "- -", "- -", "- -"]
+    expect message(screen) == "No such route from here."
+  }
+
+  expect buried.press().contains("Wheels sunk 4")
+}
+
+test "daring's row is dimmed by its own cost, and not the gamble's" {
+  var player = at_4217()
+  expect player.press("th".repeat(66) + "tl").starts_with("Charge  11")
+  frame = player.frame("phhhh")
+  expect figures(frame.text())[..4] == ["- -", "4 ~13", "4 ~13", "4 ~11"]
+  expect row_titles[..4].map(title => is_dim(frame, title)) == [true, true, true, false]
+}
+
+test "Enter drives a daring route's measured start" {
+  var player = Player.new(App.at_site(44))
+  expect player.press("jjjjjhjhhhhhjljljjllljllllj").starts_with("Charge  83")
+  expect figures(player.press("p2d")) == ["- -", "- -", "- -", "14 ~28", "6 12"]
+
+  screen = player.press(enter)
+  expect screen.starts_with("Charge  71")
+  expect message(screen)
+    == "Drove 6 steps, for 12 charge. Slip was 13%: firm.\n"
+      + "The route goes on west, onto unknown ground."
+}
+
+test "a daring route goes around a trap once that's been measured" {
+  var player = Player.new(App.at_site(38))
+  expect player.press("ljlljhkkkb").starts_with("Charge 136")
+  expect figures(player.press("p3d"))[..4] == ["- -", "- -", "- -", "12 ~28"]
+  expect spelled(player.app.plan(:daring)) == "eeeeeessssse"
+  expect message(player.press(enter))
+    == "Drove 1 step, for 2 charge. Slip was 34%: soft.\n"
+      + "The route goes on east, onto estimated ground."
+
+  screen = player.press("tl")
+  expect screen.starts_with("Charge 132") and screen.contains("Wheels sunk 2")
+  expect screen.contains("Slip was 62%: a trap.")
+  expect figures(player.press("p"))[3..] == ["15 ~36", "- -"]
+  expect spelled(player.app.plan(:daring))?.starts_with("n") == true
+}
+
+test "outside PLAN, d and Enter do nothing" {
+  var player = at_4217()
+  expect figures(player.press("thtlpll"))[4] == "2 6"
+  before = player.frame("p" + each("", "t", "i", "?", "a"))
+  for key in ["d", enter] { expect player.frame(key).runs() == before.runs() }
+
+  _ = player.press(escape)
+  screen = player.press("p")
+  expect screen.starts_with("Charge 141") and screen.contains(">g gamble")
+}
+
 // Presses Enter in PLAN, and compares that with its row and with keying its steps. Returns whether
 // it drove.
 fn expect_enter_as_shown(edit player: Player) -> Bool {
   before = player.app
   var typist = Player.new(before)
-  (steps, cost) = figures(player.press("p"))[3].cut(' ')
+  (steps, cost) = figures(player.press("p"))[4].cut(' ')
   _ = player.press(enter)
   count = steps.to_int() else {
     expect player.app.trip == before.trip
@@ -288,7 +387,7 @@ test "Enter does as its row says, and as its steps' keys would, all over a map" 
 
     var player = Player.new(App.new(7, trip))
     player.app.aim_at(at(rng.below(grid.columns), rng.below(grid.rows)))
-    player.app.choose(Risk.all[rng.below(3)])
+    player.app.choose(Risk.all[rng.below(Risk.all.size)])
     if expect_enter_as_shown(edit player) { leg_count += 1 }
     trip = player.app.trip
   }

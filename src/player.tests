@@ -48,6 +48,7 @@ pub table Key | typed: Str | direction: Direction? {
   s           | "s"        | none
   e           | "e"        | none
   g           | "g"        | none
+  d           | "d"        | none
   one         | "1"        | none
   two         | "2"        | none
   three       | "3"        | none

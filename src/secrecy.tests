@@ -91,7 +91,7 @@ const glances: List<List<Text>> = [
   ["i", "k", "ll", "i"],
   ["i", "jjjj", "hhh", "v", "vi"],
   ["p1", "e", "p"],
-  ["p3", "s", "g", "p"],
+  ["p3", "s", "d", "g", "p"],
   ["a", "n"],
   ["?", "?"],
 ]

@@ -75,6 +75,7 @@ pub table risk_key(risk: Risk) -> Char {
   :sure      => 's'
   :estimated => 'e'
   :gamble    => 'g'
+  :daring    => 'd'
 }
 
 // The lines that `moves` has above the wheels. The routes take as many, so that nothing jumps.

@@ -10,12 +10,13 @@ import ./wheels { Depth }
 pub type Certainty = measured | estimated | unknown
 
 // How much a route may leave to chance.
-pub type Risk = sure | estimated | gamble
+pub type Risk = sure | estimated | gamble | daring
 
 table allows(risk: Risk, certainty: Certainty) -> Bool {
   _                     | :measured  => true
   :estimated or :gamble | :estimated => true
   :gamble               | :unknown   => true
+  :daring               | _          => true
   _                     | _          => false
 }
 
@@ -69,20 +70,28 @@ fn ground_at(trip: Expedition, cell: Cell) -> Ground {
   Ground { certainty, slip: known.slip, slope }
 }
 
+// The slip that a route of this kind goes by, as NOTES.md words it.
+pub spec fn Ground.assumed_slip(self, risk: Risk) -> Int {
+  match @certainty {
+    :measured => @slip
+    :estimated | :unknown => if risk is :daring { 0 } else { @slip }
+  }
+}
+
 // Whether a route of this kind may take the step, as NOTES.md words it.
 pub spec fn Survey.is_step(self, risk: Risk, from: Stance, step: Step) -> Bool {
   onto = @ground(step.to.cell)
   is_allowed = match risk {
     :sure => onto.certainty is :measured
     :estimated => onto.certainty is not :unknown
-    :gamble => true
+    :gamble | :daring => true
   }
 
   is_allowed
     and from.cell.toward(step.direction) == some(step.to.cell)
     and step.onto == onto
-    and not rules.spins(from.depth, onto.slip)
-    and step.to.depth == rules.depth_after_rolling(from.depth, onto.slip)
+    and not rules.spins(from.depth, onto.assumed_slip(risk))
+    and step.to.depth == rules.depth_after_rolling(from.depth, onto.assumed_slip(risk))
     and step.price == rules.drive_price(from.depth, onto.slope)
 }
 
@@ -94,12 +103,13 @@ pub fn Survey.step(self, risk: Risk, from: Stance, direction: Direction) -> Step
 
   cell = try from.cell.toward(direction)
   onto = @grounds[cell.row][cell.column]
-  if not allows(risk, onto.certainty) or wheels.spins(from.depth, onto.slip) { return none }
+  slip = if risk is :daring and onto.certainty is not :measured { 0 } else { onto.slip }
+  if not allows(risk, onto.certainty) or wheels.spins(from.depth, slip) { return none }
 
   Step {
     direction,
     onto,
-    to: Stance { cell, depth: wheels.depth_after_drive(from.depth, onto.slip) },
+    to: Stance { cell, depth: wheels.depth_after_drive(from.depth, slip) },
     price: wheels.drive_price(from.depth, onto.slope),
   }
 }

@@ -189,7 +189,7 @@ fn key_line(app: App) -> List<Run> {
     :inspecting(_) => [("←↑↓→", "look"), ("i", "done"), ("v", "view")]
     :planning => [
       ("←↑↓→ 1 2 3", "goal"),
-      ("s e g", "route"),
+      ("s e g d", "route"),
       ("Enter", "drive"),
       ("p", "done"),
       ("v", "view"),
