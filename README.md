@@ -15,7 +15,7 @@ It needs a window of at least 80 by 23, and is best with 256 colors or more. In 
 | `b` | Back out, one step along your tracks. |
 | `p` | Open PLAN, to compare routes to a goal. `p` or Esc closes it. |
 | in PLAN: directions, or `1` `2` `3` | Move the goal, or put it on that outcrop. |
-| in PLAN: `s` `e` `g` | Choose the sure route, the estimated one or the gamble. |
+| in PLAN: `s` `e` `g` `d` | Choose the sure route, the estimated one, the gamble or the daring one. |
 | in PLAN: Enter | Drive the chosen route's measured start. |
 | `i` | Inspect any cell, and see the samples behind its prediction. |
 | `v` | Switch between the hazard map and the camera. |
@@ -32,7 +32,7 @@ Each cell ends with a mark, which is the same on every terminal. `?` is unknown,
 
 The tints say the same: green is firm, amber is soft and red is a trap, and an estimate's is fainter. The legend under the map shows each tint as your terminal draws it: with 256 colors, measured firm ground is teal.
 
-PLAN gives the steps and the cost of the cheapest route of each kind, and dots the chosen one on the map with `••`. A sure route keeps to measured ground, an estimated one may also cross estimated ground, and a gamble may go anywhere, taking unknown ground to slip 0%. A cost has `~` if any step is unmeasured. Enter stops before the first unmeasured step, on the first outcrop that you haven't reached, or at the goal.
+PLAN gives the steps and the cost of the cheapest route of each kind, and dots the chosen one on the map with `••`. A sure route keeps to measured ground, an estimated one may also cross estimated ground, and a gamble may go anywhere, taking unknown ground to slip 0%. A daring route takes estimated ground to slip 0% as well, so it shows where you could go if the estimates were wrong, and what's worth a test. A cost has `~` if any step is unmeasured. Enter stops before the first unmeasured step, on the first outcrop that you haven't reached, or at the goal.
 
 ## What's proved
 The proofs stop short of the terminal. They cover the game from the action that a key asks for to the prices, reports, predictions and routes that the screen is given.

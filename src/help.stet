@@ -6,7 +6,6 @@ import ./wheels
 
 pub fn draw() {
   ui.text("Drive onto all three outcrops before the charge runs out. Trust the wheels.")
-  ui.label("")
   topic(
     "The map",
     "Ground with the same color, ripple and slope always slips the same. A measurement also estimates ground of that color within one step of ripple and slope. Estimates can be wrong.",
@@ -23,7 +22,7 @@ pub fn draw() {
   topic("b", "Back out, one step along your tracks. It always frees you.")
   topic(
     "p",
-    "Plan a route. Directions or 1, 2 and 3 move the goal, and s, e or g chooses the sure route, the estimated one or the gamble.",
+    "Plan a route. Directions or 1, 2 and 3 move the goal, and s, e, g or d chooses sure, estimated, gamble or daring. Daring takes both estimated and unknown ground to slip 0%.",
   )
   topic("Enter", "In PLAN, drive the chosen route's measured start.")
   topic("i", "Inspect any cell, and see the samples behind its prediction.")

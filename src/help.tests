@@ -15,7 +15,8 @@ test "the whole of the help fits, and no key drives while it's open" {
 test "the help gives the keys for planning, and covers no message even at 80 by 23" {
   var player = Player.new(App.at_site(4217), (80, 23))
   (before, screen) = (player.press(), player.press("?"))
-  expect screen.contains(each("│ p  ", "1, 2 and 3", "s, e", "or g", "│ Enter  ", "to go back."))
+  expect screen.contains(each("│ p  ", "1, 2 and 3", "s, e,", "g or d", "│ Enter  ", "to go back."))
+  expect screen.contains("Daring takes") and screen.contains("and unknown ground to slip 0%.")
   expect screen.lines()[20..22] == before.lines()[20..22]
 }
 

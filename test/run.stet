@@ -31,6 +31,8 @@ fn main() {
   wait_for(terminal, edit screen, "Slip was")
   terminal.add("bpl".bytes)
   wait_for(terminal, edit screen, "Enter stops with the wheels")
+  terminal.add("d".bytes)
+  wait_for(terminal, edit screen, ">d daring")
   terminal.add("\r".bytes)
   wait_for(terminal, edit screen, "Drove 1 step,")
   terminal.add("ay".bytes)
