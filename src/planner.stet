@@ -3,7 +3,7 @@ import ./expedition { Expedition }
 import ./grid { Cell, Direction, columns, rows }
 import ./survey { Certainty, Risk, Stance, Step, Survey }
 
-part proofs/planner
+part proofs/daring, proofs/planner
 
 pub data Plan { steps: List<Step> }
 
@@ -88,6 +88,18 @@ pub proof fn twins_plan_alike(a: Expedition, b: Expedition, risk: Risk, goal: Ce
 
   // The search is given nothing but the survey.
   survey.twins_survey_alike(a, b)
+}
+
+// Whenever the gamble has a route, daring has one that costs no more.
+pub proof fn daring_matches_the_gamble(trip: Expedition, goal: Cell) {
+  claim if best(trip, :gamble, goal) is some(gamble) {
+    best(trip, :daring, goal) is some(daring) and daring.price() <= gamble.price()
+  }
+
+  map = Survey.new(trip)
+  if best(trip, :gamble, goal) is some(gamble) {
+    daring_follows_route(map, map.start, map.start, goal, gamble.steps)
+  }
 }
 
 // A route's price, its unknown steps and its estimated steps. The lowest is best.
