@@ -1,6 +1,7 @@
 // Finds the best route to a goal for a driver who knows only what the map does.
-import ./expedition { Expedition }
+import ./expedition { Expedition, after_move }
 import ./grid { Cell, Direction, columns, rows }
+import ./site { Site }
 import ./survey { Certainty, Risk, Stance, Step, Survey }
 
 part proofs/daring, proofs/planner
@@ -100,6 +101,34 @@ pub proof fn daring_matches_the_gamble(trip: Expedition, goal: Cell) {
   if best(trip, :gamble, goal) is some(gamble) {
     daring_follows_route(map, map.start, map.start, goal, gamble.steps)
   }
+}
+
+// Returns the expedition after each drive has been keyed in turn, even if it spins or is refused.
+spec fn after_drives(trip: Expedition, drives: [Direction]) -> Expedition {
+  if drives.size == 0 { return trip }
+  after_drives(after_move(trip, :drive(drives[0])), drives[1..])
+}
+
+// Whether none of the drives panics.
+spec fn drives_return(trip: Expedition, drives: [Direction]) -> Bool {
+  if drives.size == 0 { return true }
+  after_move(trip, :drive(drives[0])) returns _
+    and drives_return(after_move(trip, :drive(drives[0])), drives[1..])
+}
+
+// Wherever driving alone really leads, daring has a route, which costs no more than that did.
+pub proof fn daring_matches_any_drive(trip: Expedition, drives: [Direction]) {
+  require drives_return(trip, drives)
+
+  spec arrived = after_drives(trip, drives).rover
+  claim best(trip, :daring, arrived.cell) is some(daring)
+    and daring.price() <= trip.rover.charge - arrived.charge
+
+  map = Survey.new(trip)
+
+  // Measured ground slips as it was measured, and no ground slips less than 0%.
+  prove is_hopeful(map, trip.hidden_site())
+  daring_follows_drives(map, map.start, trip, drives)
 }
 
 // A route's price, its unknown steps and its estimated steps. The lowest is best.

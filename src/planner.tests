@@ -47,6 +47,19 @@ test "buried wheels have no route, but to where they are" {
   expect best(trip, risk, at(1, 0)) == Plan { steps: [] }
 }
 
+// The proof supposes that the drives return, and this makes them.
+test "daring has a route to wherever a real drive leads, for no more than it cost" (
+  seed: u32,
+  move_count: u8,
+  drives: List<Direction>,
+) {
+  trip = under_way(seed, move_count)
+  var driven = trip
+  for direction in drives { driven = after_move(driven, :drive(direction)) }
+  expect best(trip, :daring, driven.rover.cell) is some(plan)
+    and plan.price() <= trip.rover.charge - driven.rover.charge
+}
+
 // The best route as NOTES.md gives it, by trying every drive until none finds a better way. It
 // goes forward from the rover, and calls nothing in planner.stet, survey.stet or wheels.stet.
 data Trail { price: Int, unknown: Int, estimated: Int, directions: List<Int> }
