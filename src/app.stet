@@ -255,6 +255,7 @@ fn App.drive(edit self, driven: Leg) {
   spec before = @trip
   steps = driven.plan.steps
   for at, step in steps {
+    // So far, it's as if each step had been keyed.
     invariant @trip == after_steps(before, steps[..at])
     invariant @trip.rover.charge == before.rover.charge - steps[..at].sum(done => done.price)
     invariant @trip.rover.tracks.size == before.rover.tracks.size + at
@@ -265,6 +266,8 @@ fn App.drive(edit self, driven: Leg) {
     // The whole leg can be paid for, so each step can, and the rover isn't stranded on the way.
     prove every other in steps { other.price >= 0 }
     prove step.price <= @trip.rover.charge
+
+    // The step is onto measured ground, so it goes as planned.
     prove leg.comes_true(@trip.hidden_site(), stance_of(@trip), step)
     prove @trip.outcome() is none
     @attempt(:drive(step.direction))
