@@ -53,8 +53,10 @@ The proofs stop short of the terminal. They cover the game from the action that 
 - You win exactly when the rover has stood on all three outcrops. Short of that or of giving up, it's stranded exactly when it can't pay for any drive or to back out. An ending is final.
 
 **Routes**
-- A route keeps to the ground that its kind allows, starts with the wheels as they are and ends on the goal. By the map's predictions, it follows the prices and the sinking, and never spins.
+- A route keeps to the ground that its kind allows, starts with the wheels as they are and ends on the goal. By the map's predictions, or the 0% that its kind assumes, it follows the prices and the sinking, and never spins.
 - No route of the same kind is cheaper, ties go as NOTES.md says, and there's said to be none only when there's none. That the search comes to an end is only tested.
+- Wherever you could really get by driving alone, even with spins on the way, daring has a route, and its cost is no more than that drive's.
+- Whenever the gamble has a route, daring has one that costs no more.
 - A route doesn't depend on the soil, except through the samples.
 - Enter takes the chosen route's measured steps, and stops where it's said to above. It costs exactly their planned price, never spins, ends with the wheels as planned, and leaves the expedition just as driving them one by one would.
 - Until the expedition ends, Enter is refused exactly when it has no step or the charge can't pay for them all. That changes nothing but the reason that's given.
@@ -74,7 +76,7 @@ The limits in package.stet keep the game from saving anything. They also keep th
 - **The keys:** that each makes the move that the screen offers and no other, in the right direction, that the help goes back to what it interrupted, that a refused test says why and asks again, and that `q` quits from anywhere.
 - **The window:** that every size shows the whole game or only the notice, that 23 rows show all that 24 do, and that no key changes the game while the window is too small.
 - **The prices on the screen:** that the DRIVE and TEST panels and the report show what's charged, and that a priced move is dim exactly when it costs more than the charge left.
-- **PLAN on the screen:** its keys, rows, dots and messages, that it keeps the goal and the choice for one try, and how long a refusal's reason stays.
+- **PLAN on the screen:** its keys, rows, dots and messages, that it keeps the goal and the choice for one try, that `d` and Enter do nothing outside it, and how long a refusal's reason stays.
 - **The predictions on the screen:** every cell of the map, the KNOWN table, the panel and the inspector are read back at 80 by 24 and compared with a plain model, with up to all 60 samples.
 - **That the ground's five colors stay apart** with 16 colors or 256, that each mark is visible on its tint, and that a site's whole number shows at 80 columns.
 - **That the screen as a whole gives nothing hidden away.** Two games whose soil differs wherever the samples allow have to draw the same frames, in every view. The battery is the same in both, though in play its size does hint at par.
