@@ -35,31 +35,34 @@ The tints say the same: green is firm, amber is soft and red is a trap, and an e
 PLAN gives the steps and the cost of the cheapest route of each kind, and dots the chosen one on the map with `••`. A sure route keeps to measured ground, an estimated one may also cross estimated ground, and a gamble may go anywhere, taking unknown ground to slip 0%. A daring route takes estimated ground to slip 0% as well, so it shows where you could go if the estimates were wrong, and what's worth a test. A cost has `~` if any step is unmeasured. Enter stops before the first unmeasured step, on the first outcrop that you haven't reached, or at the goal.
 
 ## What's proved
-The proofs stop short of the terminal. They cover the game from the action that a key asks for to the prices, reports, predictions and routes that the screen is given.
+The proofs cover how moves, predictions, routes and sites are worked out. That each key asks for the right thing, and that the screen shows the right answer, is only tested. The proofs also don't rule out a panic, or a search that never ends.
 
 **The map**
-- A prediction depends only on the scenery and the samples. Every sample is a true measurement of ground that a wheel touched, and the first of each look is kept for the whole try.
+- A prediction depends only on the scenery and the samples. Every sample is a true measurement of ground that a wheel touched, and the first of each look (a color, ripple and slope) is kept for the whole try.
 - Ground is unknown exactly when no sample has its color and is within one step of its ripple and its slope, however many samples there are.
 - An estimate lists every such sample once, and no other. It's their weighted mean, rounded up, and lies between the lowest and the highest of them. Ground that's called measured slips exactly as predicted.
 - The seven marks all differ, so a mark alone says whether ground is measured, estimated or unknown. That the screen draws the right one is only tested.
-- Until the end, the prices, the predictions and the tile that's picked for each cell of the map don't depend on the soil, except through the samples. A move's result depends on the slip of just the cell that it touches.
+- Until the end, the prices, the predictions and each cell's mark and tint don't depend on the hidden soil, except through the samples. A move gives away the slip of just the cell that it touches.
 
 **Moves**
 - Ground that looks the same slips the same, and nothing but going to the next site changes it.
-- Until the expedition ends, any move that the battery can pay for is attempted, and costs exactly its quoted price. Every move is reported. A refused one gives its real reason and changes nothing else, so a wheel test stays a test. Any other move ends the test.
+- Until the expedition ends, any move that the battery can pay for is attempted, and costs exactly its quoted price. A refused move changes nothing but the message, so a wheel test stays a test. Any other move ends the test.
+- Every attempt produces a true report, or the real reason for its refusal. That this becomes the message is only tested.
 - The prices, and when and how far the wheels sink or spin, are as NOTES.md gives them.
 - A spin leaves the rover where it was, and deeper. Backing out frees it, and takes it one step back along its tracks if it has any.
-- Driving, testing and backing out each make one attempt. Inspecting, planning, changing the view, reading the help and calling something off leave the expedition as it was.
+- Asking to drive, test or back out attempts that move just once. Inspecting, planning, changing the view, reading the help and calling something off leave the expedition as it was.
 - You win exactly when the rover has stood on all three outcrops. Short of that or of giving up, it's stranded exactly when it can't pay for any drive or to back out. An ending is final.
 
 **Routes**
-- A route keeps to the ground that its kind allows, starts with the wheels as they are and ends on the goal. By the map's predictions, or the 0% that its kind assumes, it follows the prices and the sinking, and never spins.
-- No route of the same kind is cheaper, ties go as NOTES.md says, and there's said to be none only when there's none. That the search comes to an end is only tested.
+
+These are proved for any goal and any kind of route. That PLAN uses the goal that you picked, and gives each row its own route, figures and `~`, is only tested.
+- A route keeps to the ground that its kind allows, starts with the wheels as they are and ends on the goal. If the ground slips as its kind assumes, it costs and sinks as planned, and never spins.
+- If there's a route of that kind, the cheapest is found, and ties go as NOTES.md says. Routes never back out, so backing out may be cheaper, or get you to a goal that has no route.
 - Wherever you could really get by driving alone, even with spins on the way, daring has a route, and its cost is no more than that drive's.
 - Whenever the gamble has a route, daring has one that costs no more.
 - A route doesn't depend on the soil, except through the samples.
-- Enter takes the chosen route's measured steps, and stops where it's said to above. It costs exactly their planned price, never spins, ends with the wheels as planned, and leaves the expedition just as driving them one by one would.
-- Until the expedition ends, Enter is refused exactly when it has no step or the charge can't pay for them all. That changes nothing but the reason that's given.
+- Enter drives the chosen route until the next step is unmeasured, or it reaches a new outcrop or the goal. It costs exactly those steps' planned price, never spins, ends with the wheels as planned, and leaves the expedition just as driving them one by one would.
+- Until the expedition ends, Enter is refused exactly when it has no step or the charge can't pay for them all. A refusal changes nothing but the message.
 
 **Sites**
 - The lander and the outcrops are on firm ground, at least 11 steps from one another, and par is at most 125.
@@ -67,7 +70,7 @@ The proofs stop short of the terminal. They cover the game from the action that 
 - Whether you land by a site's number, retry or go to the next site, you start at the lander with no samples, and with the smallest multiple of 5 that's at least one and a half times par plus 20. Finding par is only tested.
 
 ## What's checked at run time
-Each site is played to a win on its battery before it's offered to you, and the game panics if that fails. It isn't proved that this never happens, or that the search for a site always ends.
+Each site is played to a win on its battery before it's offered to you, and the game panics if that fails. It isn't proved that this never happens.
 
 ## What the build refuses
 The limits in package.stet keep the game from saving anything. They also keep the modules that draw the map and the panels from making a site out of its number, trying a move on a copy of the expedition, or predicting from samples of their own choosing. The exception is src/view.stet, which handles the keys as well as the layout, and so could try a move or give up on a copy. Only tests would catch that.
