@@ -12,6 +12,12 @@ const escape = "\x1b"
 const enter = "\r"
 const plan_keys = "←↑↓→ 1 2 3 goal  s e g d route  Enter drive  p done  v view  ? help  q quit"
 
+const no_route = "No such route from here."
+
+fn way_out_for(price: Int) -> Text {
+  "{no_route}\nBacking out, for {price} charge, would open one."
+}
+
 fn at_4217() -> Player { Player.new(App.at_site(4217)) }
 
 // Returns the lines beside the map.
@@ -350,6 +356,47 @@ test "outside PLAN, d and Enter do nothing" {
   _ = player.press(escape)
   screen = player.press("p")
   expect screen.starts_with("Charge 141") and screen.contains(">g gamble")
+}
+
+test "PLAN says when backing out would open a route of the chosen kind" {
+  var player = at_4217()
+  var screen = player.press("lllp1")
+  expect figures(screen) == ["- -", "- -", "- -", "- -", "- -"] and not screen.contains("•")
+  expect message(screen) == way_out_for(8) and player.press("b") == screen
+
+  var short = Player.new(player.app, (80, 23))
+  expect short.press().lines() == screen.lines()[..1] + screen.lines()[2..]
+
+  for key in ["s", "e"] { expect message(player.press(key)) == no_route }
+  expect message(player.press("d")) == way_out_for(8)
+
+  screen = player.press(enter)
+  expect message(screen) == "There's no measured step to drive."
+  expect screen.starts_with("Charge 133")
+
+  screen = player.press("pbp")
+  expect screen.starts_with("Charge 125") and figures(screen)[2..4] == ["15 ~36", "15 ~36"]
+}
+
+test "backing out on the spot can open a route" {
+  var player = Player.new(App.at_site(30))
+  screen = player.press("tk".repeat(4) + "p1")
+  expect screen.starts_with("Charge 187") and screen.contains("Wheels sunk 4")
+  expect player.app.trip.rover.tracks.is_empty() and message(screen) == way_out_for(10)
+}
+
+test "backing out isn't offered to free wheels that have no tracks" {
+  var player = at_4217()
+  screen = player.press("thtlpdllll")
+  expect screen.contains("Wheels free") and message(screen) == no_route
+}
+
+test "backing out onto the goal counts, but what it would measure doesn't" {
+  var player = Player.new(App.at_site(2))
+  expect message(player.press("hpls")) == way_out_for(8)
+  expect message(player.press("2g")) == no_route
+  expect message(player.press("d")) == "15 steps: 0 measured, 2 estimated, 13 unknown."
+  expect figures(player.press("pbp"))[2] == "14 ~41"
 }
 
 // Presses Enter in PLAN, and compares that with its row and with keying its steps. Returns whether
