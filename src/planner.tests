@@ -1,6 +1,9 @@
+import random
+import ./app { App }
 import ./expedition { after_move }
-import ./fixtures { at, site_of, spelled, under_way }
-import ./rover { Move }
+import ./fixtures { at, patchwork, site_of, spelled, under_way, wander }
+import ./player { Player }
+import ./rover { Move, Rover }
 
 // The lines are as for `site_of`.
 fn after(lines: [Str], moves: [Move]) -> Expedition {
@@ -61,13 +64,13 @@ test "daring has a route to wherever a real drive leads, for no more than it cos
 }
 
 // The best route as NOTES.md gives it, by trying every drive until none finds a better way. It
-// goes forward from the rover, and calls nothing in planner.stet, survey.stet or wheels.stet.
+// goes forward from `rover`, and calls nothing in planner.stet, survey.stet or wheels.stet.
 data Trail { price: Int, unknown: Int, estimated: Int, directions: List<Int> }
 
 Trail is Ordered
 
-fn plain_best(trip: Expedition, risk: Risk, goal: Cell) -> Trail? {
-  start = (trip.rover.cell, Int(trip.rover.depth))
+fn plain_best(trip: Expedition, rover: Rover, risk: Risk, goal: Cell) -> Trail? {
+  start = (rover.cell, Int(rover.depth))
   var trails = Map.of_pairs([(start, Trail { price: 0, unknown: 0, estimated: 0, directions: [] })])
   var waiting = Deque<(Cell, Int)>()
   waiting.push_back(start)
@@ -111,6 +114,49 @@ test "the route is the one that a plain search finds, ties and all" (
       directions: plan.steps.map(step => Int(step.direction)),
     })
 
-    expect found == plain_best(trip, risk, goal)
+    expect found == plain_best(trip, trip.rover, risk, goal)
   }
+}
+
+// Really backs a copy out, and searches from there on the map as it was. Returns whether that opens
+// a route.
+fn expect_way_out_as_shown(trip: Expedition, risk: Risk, goal: Cell) -> Bool {
+  var player = Player.new(App.new(7, trip))
+  player.app.aim_at(goal)
+  player.app.choose(risk)
+  message = player.press("p").lines()[21..23].join("\n").trim()
+  expect player.app.trip == trip
+
+  if plain_best(trip, trip.rover, risk, goal) is not none {
+    expect not message.contains("No such route") and not message.contains("Backing out")
+    return false
+  }
+
+  freed = after_move(trip, :back_out).rover
+  if plain_best(trip, freed, risk, goal) is none {
+    expect message == "No such route from here."
+    return false
+  }
+
+  price = trip.rover.charge - freed.charge
+  expect message == "No such route from here.\nBacking out, for {price} charge, would open one."
+  true
+}
+
+test "PLAN offers backing out exactly when a plain search has a route only from there" {
+  set_time_limit(120s)
+  risk = each(Risk.all)
+  var rng = random.new(Int(risk))
+  var trip = Expedition.new(patchwork(edit rng), 10_000), offer_count = 0
+  for _ in 0..60 {
+    anywhere = at(rng.below(columns), rng.below(rows))
+    for goal in [anywhere, rng.choice(trip.rover.tracks) else trip.lander()] {
+      if expect_way_out_as_shown(trip, risk, goal) { offer_count += 1 }
+    }
+
+    move = wander(trip, edit rng)
+    trip = after_move(trip, move)
+  }
+
+  expect offer_count >= 10
 }
