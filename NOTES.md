@@ -20,6 +20,7 @@ None.
 14. **No route of the same kind is cheaper than the one shown,** and I'm told that there's none only when there's none.
 15. **If I could really get to the goal by driving alone, daring has a route,** and its cost is no more than that drive's would be.
 16. **Whenever the gamble has a route, daring has one that costs no more.**
+17. **PLAN says that backing out would open a route exactly when the map has none of that kind from here and has one from there.** That's free, and gives away nothing of the hidden soil.
 
 ## Other rules
 - A move's stated cost is the price on the screen before the key is pressed.
@@ -45,6 +46,7 @@ None.
 - A try's first PLAN has the goal on the rover, and gamble chosen. Later ones keep the last goal and choice, even if the goal was never moved.
 - A sure route steps only onto measured ground, an estimated one also onto estimated ground, and a gamble anywhere, taking unknown ground to slip 0%. A daring route also steps anywhere, and takes both estimated and unknown ground to slip 0%. An outcrop's ground counts like any other.
 - A route is the cheapest series of drives that ends on the goal. It starts with the wheels as they are, goes by each cell's predicted slip or the 0% that its kind assumes, has no step that would spin, and may enter a cell twice. A goal on the rover takes 0 steps, however deep the wheels are.
+- Routes never back out. If the chosen kind has none, the message is "No such route from here." A second line, such as "Backing out, for 8 charge, would open one.", goes by where backing out once leaves the rover, with its wheels free, on the map as it is now. Backing out on the spot or onto the goal counts, and so does a route that the charge couldn't then pay for.
 - Ties between routes go to fewer unknown steps, then fewer estimated ones, then by the first step that differs: north, south, west, east.
 - Daring's steps onto estimated ground still count as estimated, in its ties and its messages.
 - A route's cost has `~` if any step is unmeasured. A row of PLAN is dim if its cost exceeds the charge, or if it has dashes, as in the DRIVE panel.

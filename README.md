@@ -34,6 +34,8 @@ The tints say the same: green is firm, amber is soft and red is a trap, and an e
 
 PLAN gives the steps and the cost of the cheapest route of each kind, and dots the chosen one on the map with `••`. A sure route keeps to measured ground, an estimated one may also cross estimated ground, and a gamble may go anywhere, taking unknown ground to slip 0%. A daring route takes estimated ground to slip 0% as well, so it shows where you could go if the estimates were wrong, and what's worth a test. A cost has `~` if any step is unmeasured. Enter stops before the first unmeasured step, on the first outcrop that you haven't reached, or at the goal.
 
+Routes never back out. If the chosen kind has no route, but the map as it is has one from where backing out once would leave you, PLAN says so, with the price of backing out. Close PLAN to do it.
+
 ## What's proved
 The proofs cover how moves, predictions, routes and sites are worked out. That each key asks for the right thing, and that the screen shows the right answer, is only tested. The proofs also don't rule out a panic, or a search that never ends.
 

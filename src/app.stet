@@ -98,6 +98,8 @@ pub fn App.goal(self) -> Cell { @last_goal else @trip.rover.cell }
 
 pub fn App.plan(self, risk: Risk) -> Plan? { planner.best(@trip, risk, @goal()) }
 
+pub fn App.way_out(self) -> Int? { planner.way_out(@trip, @choice, @goal()) }
+
 pub fn App.leg(self) -> Leg? {
   spec steps = planner.best(@trip, @choice, @goal())?.steps else []
   claim (result is none) == (steps.size == 0 or steps[0].onto.certainty is not :measured)

@@ -39,11 +39,17 @@ pub fn latest(app: App) -> Text {
 fn of_plan(app: App) -> Text {
   if app.leg_refusal is some(refusal) { return of_refusal(refusal) }
 
-  plan = app.plan(app.choice) else return "No such route from here."
+  plan = app.plan(app.choice) else return of_no_route(app.way_out())
   counts = Certainty.all.map(certainty => "{plan.count(certainty)} {certainty}")
   summary = "{step_count(plan)}: {counts.join(", ")}."
   depth = last_step(app.leg() else return summary).to.depth
   "{summary}\nEnter stops with the wheels {if depth == 0 { "free" } else { "sunk {depth}" }}."
+}
+
+fn of_no_route(way_out: Int?) -> Text {
+  line = "No such route from here."
+  price = way_out else return line
+  "{line}\nBacking out, for {price} charge, would open one."
 }
 
 fn of_leg(driven: Leg) -> Text {

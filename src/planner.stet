@@ -61,24 +61,17 @@ pub fn best(trip: Expedition, risk: Risk, goal: Cell) -> Plan? {
   }
 
   search = Search.settled(Survey.new(trip), risk, goal)
-  start = search.map.start
-  prove every other: List<Step> {
-    if is_route(map, risk, start, goal, other) {
-      search.score_from(start) is some(score) and score <= score_of(other)
-    }
-  } by {
-    no_route_scores_lower(search, start, other)
-  }
+  search.best_from(search.map.start)
+}
 
-  steps = try search.follow(start)
-  proof ways_make_a_route(search, start, steps)
-  prove every other: List<Step> {
-    if is_route(map, risk, start, goal, other) { is_as_good(steps, other) }
-  } by {
-    ways_win_ties(search, start, steps, other)
-  }
-
-  Plan { steps }
+// Returns the price of backing out, if that would open a route where there's none. It goes by the
+// map as it is, since what backing out would measure is still hidden.
+pub fn way_out(trip: Expedition, risk: Risk, goal: Cell) -> Int? {
+  quote = try trip.quote(:back_out)
+  search = Search.settled(Survey.new(trip), risk, goal)
+  opens_route = search.best_from(search.map.start) is none
+    and search.best_from(Stance { cell: quote.cell, depth: 0 }) is not none
+  if opens_route { quote.price } else { none }
 }
 
 // Planning never uses the hidden soil.
@@ -218,6 +211,34 @@ fn Search.best_way(self, from: Stance) -> Way? {
   }
 
   found
+}
+
+fn Search.best_from(self, from: Stance) -> Plan? {
+  proved require @is_settled()
+  claim if result is some(plan) { is_route(@map, @risk, from, @goal, plan.steps) }
+  claim every other: List<Step> {
+    if is_route(@map, @risk, from, @goal, other) {
+      result is some(plan) and is_as_good(plan.steps, other)
+    }
+  }
+
+  prove every other: List<Step> {
+    if is_route(@map, @risk, from, @goal, other) {
+      @score_from(from) is some(score) and score <= score_of(other)
+    }
+  } by {
+    no_route_scores_lower(self, from, other)
+  }
+
+  steps = try @follow(from)
+  proof ways_make_a_route(self, from, steps)
+  prove every other: List<Step> {
+    if is_route(@map, @risk, from, @goal, other) { is_as_good(steps, other) }
+  } by {
+    ways_win_ties(self, from, steps, other)
+  }
+
+  Plan { steps }
 }
 
 fn Search.follow(self, from: Stance) -> List<Step>? {

@@ -53,7 +53,7 @@ test "the first PLAN has the goal on the rover, and only gamble and daring cross
   expect figures(screen)[2] == "13 ~30" and screen.starts_with("Charge 145")
 
   screen = player.press("s")
-  expect message(screen) == "No such route from here." and not screen.contains("•")
+  expect message(screen) == no_route and not screen.contains("•")
 }
 
 test "a sure route frees its wheels on the way, where the others take a shortcut" {
@@ -110,11 +110,11 @@ test "buried wheels have no route, and the keys that would free them do nothing 
   screen = player.press("llllp1")
   expect screen.starts_with("Charge 125") and screen.contains("Wheels sunk 4")
   expect figures(screen) == ["- -", "- -", "- -", "- -", "- -"]
-  expect message(screen) == "No such route from here."
+  expect message(screen) == way_out_for(10)
   for keys in ["b", "t", "i", "a", "??"] { expect player.press(keys) == screen }
 
   refused = player.press(enter)
-  expect refused == screen.replace(message(screen), "There's no measured step to drive.")
+  expect refused == screen.replace(message(screen), "There's no measured step to drive.\n")
   for keys in ["b", "t", "i", "a", "??"] { expect player.press(keys) == refused }
 }
 
@@ -264,7 +264,7 @@ test "daring has a route where the estimates rule out every other" {
   var player = Player.new(App.at_site(30))
   var screen = player.press("jhbkbp2")
   expect figures(screen) == ["- -", "- -", "- -", "18 ~51", "- -"]
-  expect screen.contains(">g gamble") and message(screen) == "No such route from here."
+  expect screen.contains(">g gamble") and message(screen) == no_route
 
   screen = player.press("d")
   expect panel(screen)[..6] == [
@@ -305,9 +305,9 @@ test "measured ground and buried wheels stop a daring route as they do the other
   expect figures(player.press("thtlpdll")) == ["2 6", "2 6", "2 6", "2 6", "2 6"]
   for screen in [player.press("ll"), buried.press("llllpd1")] {
     expect figures(screen) == ["- -", "- -", "- -", "- -", "- -"]
-    expect message(screen) == "No such route from here."
   }
 
+  expect message(player.press()) == no_route and message(buried.press()) == way_out_for(10)
   expect buried.press().contains("Wheels sunk 4")
 }
 
@@ -383,6 +383,12 @@ test "backing out on the spot can open a route" {
   screen = player.press("tk".repeat(4) + "p1")
   expect screen.starts_with("Charge 187") and screen.contains("Wheels sunk 4")
   expect player.app.trip.rover.tracks.is_empty() and message(screen) == way_out_for(10)
+}
+
+test "backing out is offered even if it would leave nothing for the route" {
+  var player = Player.on([".TT"], 20)
+  screen = player.press("llp1")
+  expect screen.starts_with("Charge  10") and message(screen) == way_out_for(10)
 }
 
 test "backing out isn't offered to free wheels that have no tracks" {
