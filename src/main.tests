@@ -2,6 +2,7 @@
 import clock { FakeRandom }
 import sockets { FakeSignals }
 import system { FakeEnv, FakeLog, FakeStdin, FakeStdout }
+import tasks
 import unix { FakeTerminal }
 import extra/tui
 
@@ -66,10 +67,11 @@ test "a site that isn't a whole number is refused" {
 
 const leave_full_screen = "\x1b[?1049l"
 
-// Returns what the game showed just before it put the terminal back.
+// Returns what the game showed just before it last put the terminal back.
 fn last_screen(columns: tui.Dimension, rows: tui.Dimension) -> Text {
   var screen = tui.Pane.new(columns, rows, 0)
-  _ = screen.push(Stdout.out.cut_bytes(leave_full_screen).0)
+  pieces = Stdout.out.utf8_lossy().split_text(leave_full_screen).map(piece => copy piece)
+  _ = screen.push(pieces[pieces.size - 2])
   screen.frame(0).text()
 }
 
@@ -102,4 +104,39 @@ test "keys that were typed in a small window aren't saved up for when it grows" 
 
   screen = last_screen(80, 24)
   expect screen.starts_with("Charge 115") and screen.contains("TEST     COST")
+}
+
+// Turns the wheel as xterm does, given what the game has told it so far.
+fn scroll_up(turns: Size) {
+  var xterm = tui.Pane.new(80, 24, 0)
+  _ = xterm.push(Stdout.out)
+  turn = tui.MouseEvent { act: :scroll_up, column: 10, row: 10, mods: :plain }
+  for _ in 0..turns { Stdin.after(0s, xterm.encode_event(:mouse(turn), 0, 0)) }
+}
+
+test "the wheel doesn't drive the rover, even after Ctrl-Z" {
+  run_as_written()
+  Env.arguments = ["30"]
+  if each(false, true) { Stdin.after(1s, "\x1a") }
+
+  // The fake holds the wheel's bytes until the next key, and a q would leave them undrawn.
+  Stdin.after(3s, "v")
+  Stdin.after(4s, "q")
+  (exit_code, _) = tasks.all(main, () => {
+    _ = tasks.sleep(2s)
+    scroll_up(11)
+  })
+
+  expect exit_code == 0 and last_screen(80, 24).starts_with("Charge 195")
+}
+
+test "real arrows all drive, however quickly they come" {
+  run_as_written()
+  Env.arguments = ["30"]
+  Stdin.after(1s, "\x1b[A".repeat(11))
+  Stdin.after(2s, "q")
+  expect main() == 0
+
+  screen = last_screen(80, 24)
+  expect screen.starts_with("Charge  23") and screen.contains("STRANDED")
 }
