@@ -21,6 +21,7 @@ None.
 15. **If I could really get to the goal by driving alone, daring has a route,** and its cost is no more than that drive's would be.
 16. **Whenever the gamble has a route, daring has one that costs no more.**
 17. **PLAN says that backing out would open a route exactly when the map has none of that kind from here and has one from there.** That's free, and gives away nothing of the hidden soil.
+18. **The mouse never changes the game.**
 
 ## Other rules
 - A move's stated cost is the price on the screen before the key is pressed.

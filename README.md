@@ -23,6 +23,8 @@ It needs a window of at least 80 by 23, and is best with 256 colors or more. In 
 | `r`, `n` | After an ending, retry the site or go to the next. |
 | `?`, `q` | Read how to play, or quit. |
 
+The mouse does nothing. The game takes it over so that scrolling can't drive the rover, so on most terminals you'll need to hold Shift to select text.
+
 Each cell ends with a mark, which is the same on every terminal. `?` is unknown, and the true ground at an ending has the measured marks.
 
 | | firm | soft | trap |
@@ -79,6 +81,7 @@ The limits in package.stet keep the game from saving anything. They also keep th
 
 ## What's only tested
 - **The keys:** that each makes the move that the screen offers and no other, in the right direction, that the help goes back to what it interrupted, that a refused test says why and asks again, and that `q` quits from anywhere.
+- **The mouse:** that the terminal is told to report it, again after Ctrl-Z, and to stop whenever the game ends or is suspended, and that no report changes the game.
 - **The window:** that every size shows the whole game or only the notice, that 23 rows show all that 24 do, and that no key changes the game while the window is too small.
 - **The prices on the screen:** that the DRIVE and TEST panels and the report show what's charged, and that a priced move is dim exactly when it costs more than the charge left.
 - **PLAN on the screen:** its keys, rows, dots and messages, that it keeps the goal and the choice for one try, that `d` and Enter do nothing outside it, and how long a refusal's reason stays.

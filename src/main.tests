@@ -106,12 +106,12 @@ test "keys that were typed in a small window aren't saved up for when it grows" 
   expect screen.starts_with("Charge 115") and screen.contains("TEST     COST")
 }
 
-// Turns the wheel as xterm does, given what the game has told it so far.
-fn scroll_up(turns: Size) {
+// Returns what xterm sends for a turn of the wheel, once it has been given this output.
+fn wheel_after(output: [u8]) -> List<u8> {
   var xterm = tui.Pane.new(80, 24, 0)
-  _ = xterm.push(Stdout.out)
+  _ = xterm.push(output)
   turn = tui.MouseEvent { act: :scroll_up, column: 10, row: 10, mods: :plain }
-  for _ in 0..turns { Stdin.after(0s, xterm.encode_event(:mouse(turn), 0, 0)) }
+  xterm.encode_event(:mouse(turn), 0, 0)
 }
 
 test "the wheel doesn't drive the rover, even after Ctrl-Z" {
@@ -124,10 +124,19 @@ test "the wheel doesn't drive the rover, even after Ctrl-Z" {
   Stdin.after(4s, "q")
   (exit_code, _) = tasks.all(main, () => {
     _ = tasks.sleep(2s)
-    scroll_up(11)
+    for _ in 0..11 { Stdin.after(0s, wheel_after(Stdout.out)) }
   })
 
   expect exit_code == 0 and last_screen(80, 24).starts_with("Charge 195")
+}
+
+test "the mouse is given back whenever the game ends or is suspended" {
+  run_as_written()
+  Stdin.after(1s, each("q", "\x03", "\x1a", "v"))
+  Signals.after(2s, :term)
+  _ = main()
+  on_leaving = concat([Stdout.out.cut_bytes(leave_full_screen).0, leave_full_screen])
+  expect wheel_after(on_leaving).is_empty() and wheel_after(Stdout.out).is_empty()
 }
 
 test "real arrows all drive, however quickly they come" {

@@ -57,6 +57,11 @@ pub table Key | typed: Str | direction: Direction? {
   escape      | "\x1b"     | none
 }
 
+// The keys that lead to each thing that the player can be doing.
+pub const openings: List<Text> = [
+  "", "v", "t", "ijl", "a", "?", "t?", "a?", "ay", "ayi", "ay?", "p1", "pk?",
+]
+
 pub table key_for(direction: Direction) -> Str {
   :north => "k"
   :south => "j"

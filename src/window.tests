@@ -1,7 +1,7 @@
 // The game in windows of every size.
 import ./app { App }
 import ./fixtures { under_way }
-import ./player { Key, Player }
+import ./player { Key, Player, openings }
 
 const notice = "Enlarge the window to 80 by 23, or press q to quit."
 
@@ -36,11 +36,6 @@ test "backing out isn't charged while the window is too small for its price" {
   expect screen.contains("Backed out, for 12 charge.") and screen.starts_with("Charge 103")
   expect screen.contains("DRIVE    COST")
 }
-
-// The keys that lead to each thing that the player can be doing.
-const openings: List<Text> = [
-  "", "v", "t", "ijl", "a", "?", "t?", "a?", "ay", "ayi", "ay?", "p1", "pk?",
-]
 
 // Returns the lines that aren't blank, without their margins.
 fn content(screen: Str) -> List<Text> {
