@@ -5,6 +5,7 @@ import system { FakeEnv, FakeLog, FakeStdin, FakeStdout }
 import tasks
 import unix { FakeTerminal }
 import extra/tui
+import ./contrast { expect_readable }
 
 with Env = FakeEnv.new(),
   Log = FakeLog.new(),
@@ -68,11 +69,15 @@ test "a site that isn't a whole number is refused" {
 const leave_full_screen = "\x1b[?1049l"
 
 // Returns what the game showed just before it last put the terminal back.
-fn last_screen(columns: tui.Dimension, rows: tui.Dimension) -> Text {
+fn last_frame(columns: tui.Dimension, rows: tui.Dimension) -> tui.Frame {
   var screen = tui.Pane.new(columns, rows, 0)
   pieces = Stdout.out.utf8_lossy().split_text(leave_full_screen).map(piece => copy piece)
   _ = screen.push(pieces[pieces.size - 2])
-  screen.frame(0).text()
+  screen.frame(0)
+}
+
+fn last_screen(columns: tui.Dimension, rows: tui.Dimension) -> Text {
+  last_frame(columns, rows).text()
 }
 
 test "in a window that's too small, q and Ctrl-C quit as usual, and even Ctrl-Z is dropped" {
@@ -148,4 +153,17 @@ test "real arrows all drive, however quickly they come" {
 
   screen = last_screen(80, 24)
   expect screen.starts_with("Charge  23") and screen.contains("STRANDED")
+}
+
+test "with 16 colors, the ground can be read on the map, in PLAN, in the camera and at the end" {
+  run_as_written()
+  Env.vars["TERM"] = each("xterm", "screen", "linux")
+  Env.arguments = ["30"]
+  Stdin.after(1s, "jhbkb" + each("", "p2d", "p2dv", "p2dvpay"))
+  Stdin.after(2s, "q")
+  expect main() == 0
+
+  rows = last_frame(80, 24).runs()
+  expect rows[2][0].style.color is not :usual
+  expect_readable(rows)
 }

@@ -1,0 +1,58 @@
+// Whether the ground can be read on a terminal that has 16 colors.
+import colors
+import extra/tui { Run, Style }
+
+const xterm_palette = [
+  0x000000, 0xcd0000, 0x00cd00, 0xcdcd00, 0x0000ee, 0xcd00cd, 0x00cdcd, 0xe5e5e5,
+  0x7f7f7f, 0xff0000, 0x00ff00, 0xffff00, 0x5c5cff, 0xff00ff, 0x00ffff, 0xffffff,
+]
+
+const named_colors = [tui.Color.black, :red, :green, :yellow, :blue, :magenta, :cyan, :white]
+
+fn number_of(color: tui.Color, usual: Int) -> Int {
+  match color {
+    :usual => usual
+    :numbered(number) => number
+    else => named_colors.find(color) else panic("it isn't one of the 16")
+  }
+}
+
+// xterm draws dim text at two thirds of its color.
+fn luminance(number: Int, is_dim: Bool = false) -> F64 {
+  strength = if is_dim { 2.0 / 3.0 } else { 1.0 }
+  [(16, 0.2126), (8, 0.7152), (0, 0.0722)].sum(((shift, weight)) => {
+    channel = (xterm_palette[number] >> shift) & 0xff
+    weight * colors.srgb_to_linear(strength * F64(channel) / 255.0)
+  })
+}
+
+// WCAG's ratio of two luminances.
+fn ratio(a: F64, b: F64) -> F64 { (max(a, b) + 0.05) / (min(a, b) + 0.05) }
+
+test "the ratios are WCAG's" {
+  (text, behind, expected) = each((9, 1, "1.5"), (4, 0, "2.2"), (9, 0, "5.3"))
+  expect ratio(luminance(text), luminance(behind)).to_fixed(1) == expected
+}
+
+// Returns the lowest that it can be, on a dark terminal or a light one, where bold may be bright.
+fn contrast_of(style: Style) -> F64 {
+  var lowest = F64.infinity()
+  for (usual_text, usual_background) in [(7, 0), (0, 15)] {
+    text = number_of(style.color, usual_text)
+    behind = luminance(number_of(style.background, usual_background))
+    for shown in [text, if style.bold { text | 8 } else { text }] {
+      lowest = min(lowest, ratio(luminance(shown, style.dim), behind))
+    }
+  }
+
+  lowest
+}
+
+// Checks each ripple, slope, mark and dot, in rows that were read back from a terminal.
+pub fn expect_readable(rows: [List<Run>]) {
+  for run in rows.flat_map(row => row) {
+    if run.text.chars.any(char => "-:~≈/▲?.±*+!•".chars.has(char)) {
+      expect contrast_of(run.style) >= 3.0
+    }
+  }
+}
