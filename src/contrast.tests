@@ -1,6 +1,13 @@
 // Whether the ground can be read on a terminal that has 16 colors.
 import colors
 import extra/tui { Run, Style }
+import ./app { App }
+import ./fixtures { all_looks, under_way }
+import ./forecast { Rating }
+import ./player { Player, openings, read_back }
+import ./slip { Footing }
+import ./terrain { Color, Look }
+import ./tiles { Tile }
 
 const xterm_palette = [
   0x000000, 0xcd0000, 0x00cd00, 0xcdcd00, 0x0000ee, 0xcd00cd, 0x00cdcd, 0xe5e5e5,
@@ -55,4 +62,46 @@ pub fn expect_readable(rows: [List<Run>]) {
       expect contrast_of(run.style) >= 3.0
     }
   }
+}
+
+// In a tall window, the help leaves the map showing.
+test "with 16 colors, the ground can be read on any screen" (seed: u32, move_count: u8) {
+  start = App.new(7, under_way(seed, move_count))
+  for keys in openings + ["p1d", "p1dv", "v?"] {
+    var player = Player.new(start, (80, 64))
+    expect_readable(read_back(player.frame(keys).runs(), :ansi16).runs())
+  }
+}
+
+test "with 16 colors, every look can be read on every tint, in every kind of tile" {
+  ground = each(Footing.all)
+  rating = each(Rating.unknown, :estimated(ground), :measured(ground))
+  for look in all_looks() {
+    (photo, rated) = (tiles.photo(look), tiles.rated(look, rating))
+    kinds: List<Tile> = [
+      photo,
+      rated,
+      tiles.planned(photo, true),
+      tiles.planned(rated, false),
+      tiles.on_route(look, rating, false),
+    ]
+    expect_readable(read_back(kinds + kinds.map(tiles.under_cursor), :ansi16).runs())
+  }
+}
+
+fn shown(run: Run) -> Style { read_back([[run]], :ansi16).runs()[0][0].style }
+
+test "with 16 colors, the five colors of ground all differ, on any tint and in the camera" {
+  ground = each(Footing.all)
+  rating = each(Rating.unknown, :estimated(ground), :measured(ground))
+  looks = Color.all.map(color => Look { color, ripple: :smooth, slope: :flat })
+  expect Set.of(looks.map(look => shown(tiles.rated(look, rating)[0]).color)).size == 5
+  expect Set.of(looks.map(look => shown(tiles.photo(look)[0]).background)).size == 5
+}
+
+test "with 16 colors, firm is green, soft is yellow, a trap is red and unknown is black" {
+  (ground, color) = each((Footing.firm, tui.Color.green), (:soft, :yellow), (:trap, :red))
+  (rating, tint) =
+    each((Rating.measured(ground), color), (Rating.estimated(ground), color), (:unknown, :black))
+  expect all_looks().all(look => shown(tiles.rated(look, rating)[1]).background == tint)
 }

@@ -1,7 +1,7 @@
 // Plays the game through its keys and its screen, with no terminal.
 import colors { ColorSupport }
 import extra/term_ui as ui
-import extra/tui { Frame }
+import extra/tui { Frame, Run }
 import ./app { App }
 import ./expedition { Expedition }
 import ./fixtures { site_of }
@@ -83,8 +83,13 @@ pub fn is_dim(frame: Frame, row: Str) -> Bool {
   found.style.dim
 }
 
+// Returns the rows as a terminal with this palette shows them.
+pub fn read_back(rows: [List<Run>], palette: ColorSupport) -> Frame {
+  var pane = tui.Pane.new(80, rows.size, 0)
+  _ = pane.push(rows.map(runs => tui.format_runs(runs, palette)).join("\r\n"))
+  pane.frame(0)
+}
+
 pub fn on_terminal(frame: Frame, palette: ColorSupport) -> Text {
-  var pane = tui.Pane.new(80, 24, 0)
-  _ = pane.push(frame.runs().map(runs => tui.format_runs(runs, palette)).join("\r\n"))
-  pane.frame(0).text()
+  read_back(frame.runs(), palette).text()
 }
