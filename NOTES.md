@@ -22,6 +22,7 @@ None.
 16. **Whenever the gamble has a route, daring has one that costs no more.**
 17. **PLAN says that backing out would open a route exactly when the map has none of that kind from here and has one from there.** That's free, and gives away nothing of the hidden soil.
 18. **The mouse never changes the game.**
+19. **With 16 colors, I can read any ground's ripple, slope and mark, whatever its tint.**
 
 ## Other rules
 - A move's stated cost is the price on the screen before the key is pressed.
@@ -36,6 +37,7 @@ None.
 - The rover lands with no samples, even of the ground under it. It keeps the first sample of each look.
 - An estimate is a weighted mean, rounded up. A sample that differs in both ripple and slope counts half as much as one that differs in just one.
 - With no colors, only the camera and the inspector give a cell's color.
+- With 16 colors, every ripple, slope, mark and route's dot has a contrast of at least 3 to 1, by WCAG's ratio in xterm's usual palette. So there the help doesn't dim the screen behind it. The camera's initial needn't show.
 - At an ending, par's route covers the marks of the cells that it crosses.
 - Each site deals five materials to the five colors: bedrock is always firm, sand softens as its ripples grow, dust softens as they shrink, crust hides a trap where it's rippled, and scree gives way on slopes.
 - The lander and the outcrops stand on firm ground, at least 11 steps from one another. Outcrops can be reached in any order.

@@ -32,7 +32,9 @@ Each cell ends with a mark, which is the same on every terminal. `?` is unknown,
 | measured | a blank | `+` | `!` |
 | estimated | `.` | `±` | `*` |
 
-The tints say the same: green is firm, amber is soft and red is a trap, and an estimate's is fainter. The legend under the map shows each tint as your terminal draws it: with 256 colors, measured firm ground is teal.
+The tints say the same: green is firm, amber is soft and red is a trap, and with 256 colors or more an estimate's is fainter. The legend under the map shows each tint as your terminal draws it: with 256 colors, measured firm ground is teal.
+
+With 16 colors, which `TERM=xterm`, `screen` and `linux` get, only the mark is tinted: green for firm, yellow for soft, red for a trap and black for unknown. An estimate has the same tint as a measurement, so go by its mark. The ripple and the slope are on black, in the ground's color: bright red for rust, bright yellow for tan, gray, white, or bright magenta for mauve. The camera fills each cell with that color.
 
 PLAN gives the steps and the cost of the cheapest route of each kind, and dots the chosen one on the map with `••`. A sure route keeps to measured ground, an estimated one may also cross estimated ground, and a gamble may go anywhere, taking unknown ground to slip 0%. A daring route takes estimated ground to slip 0% as well, so it shows where you could go if the estimates were wrong, and what's worth a test. A cost has `~` if any step is unmeasured. Enter stops before the first unmeasured step, on the first outcrop that you haven't reached, or at the goal.
 
@@ -87,6 +89,7 @@ The limits in package.stet keep the game from saving anything. They also keep th
 - **PLAN on the screen:** its keys, rows, dots and messages, that it keeps the goal and the choice for one try, that `d` and Enter do nothing outside it, and how long a refusal's reason stays.
 - **The predictions on the screen:** every cell of the map, the KNOWN table, the panel and the inspector are read back at 80 by 24 and compared with a plain model, with up to all 60 samples.
 - **That the ground's five colors stay apart** with 16 colors or 256, that each mark is visible on its tint, and that a site's whole number shows at 80 columns.
+- **That the ground can be read with 16 colors:** every ripple, slope, mark and route's dot has a contrast of at least 3 to 1 in xterm's usual palette, for every look on every tint.
 - **That the screen as a whole gives nothing hidden away.** Two games whose soil differs wherever the samples allow have to draw the same frames, in every view. The battery is the same in both, though in play its size does hint at par.
 - **That the game says "Out of charge." only at 0.**
 - **That par is the cheapest way to win by driving,** against a plain search.

@@ -1,4 +1,5 @@
 // Draws the map.
+import colors { ColorSupport }
 import extra/tui { Frame, Style }
 import ./app { App }
 import ./forecast { Rating, Sample }
@@ -6,7 +7,7 @@ import ./grid { Cell }
 import ./slip { footing }
 import ./tiles { Tile }
 
-pub fn draw(edit frame: Frame, app: App) {
+pub fn draw(edit frame: Frame, app: App, palette: ColorSupport) {
   inspected = if app.mode is :inspecting(cell) { some(cell) } else { none }
   cursor = if app.mode is :planning { some(app.goal()) } else { inspected }
   evidence: List<Sample> = if inspected is some(cell) and app.trip.forecast(cell) is some(known) {
@@ -25,14 +26,14 @@ pub fn draw(edit frame: Frame, app: App) {
 
   for cell in grid.all_cells() {
     frame.put(cell.column * tiles.width, cell.row, "", Style {})
-    var shown = tile(app, cell, evidence, route)
+    var shown = tile(app, cell, evidence, route, palette)
     if cursor == cell { shown = tiles.under_cursor(shown) }
     for run in shown { frame.append(run.text, run.style) }
   }
 }
 
 // `route` is the planned one, or at an ending it's par's.
-fn tile(app: App, cell: Cell, evidence: [Sample], route: [Cell]) -> Tile {
+fn tile(app: App, cell: Cell, evidence: [Sample], route: [Cell], palette: ColorSupport) -> Tile {
   trip = app.trip
   if evidence.find_where(sample => sample.cell == cell) is some(index) {
     return tiles.sample(index)
@@ -45,23 +46,34 @@ fn tile(app: App, cell: Cell, evidence: [Sample], route: [Cell]) -> Tile {
   has_tracks = trip.rover.tracks.has(cell)
   if app.layer is :truth and app.debrief is some(review) {
     rating = Rating.measured(footing(review.site.slip(cell)))
-    if route.has(cell) { return tiles.on_route(look, rating, has_tracks) }
-    return tiles.rated(look, rating, has_tracks)
+    if route.has(cell) { return tiles.on_route(look, rating, palette, has_tracks) }
+    return tiles.rated(look, rating, palette, has_tracks)
   }
 
   is_photo = app.layer is :camera
   ground = if is_photo {
-    tiles.photo(look)
+    tiles.photo(look, palette)
   } else {
-    tiles.rated(look, forecast.rating(trip.forecast(cell)), has_tracks)
+    tiles.rated(look, forecast.rating(trip.forecast(cell)), palette, has_tracks)
   }
 
-  if app.debrief is none and route.has(cell) { tiles.planned(ground, is_photo) } else { ground }
+  if app.debrief is none and route.has(cell) {
+    tiles.planned(ground, is_photo, palette)
+  } else {
+    ground
+  }
 }
 
 // Until the end, each cell is drawn the same whatever the soil is.
-pub proof fn map_hides_the_soil(a: App, b: App, cell: Cell, evidence: [Sample], route: [Cell]) {
+pub proof fn map_hides_the_soil(
+  a: App,
+  b: App,
+  cell: Cell,
+  evidence: [Sample],
+  route: [Cell],
+  palette: ColorSupport,
+) {
   require a.trip.is_twin_of(b.trip), a.layer == b.layer, a.trip.outcome() is none
 
-  claim tile(a, cell, evidence, route) == tile(b, cell, evidence, route)
+  claim tile(a, cell, evidence, route, palette) == tile(b, cell, evidence, route, palette)
 }

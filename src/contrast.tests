@@ -68,8 +68,11 @@ pub fn expect_readable(rows: [List<Run>]) {
 test "with 16 colors, the ground can be read on any screen" (seed: u32, move_count: u8) {
   start = App.new(7, under_way(seed, move_count))
   for keys in openings + ["p1d", "p1dv", "v?"] {
-    var player = Player.new(start, (80, 64))
-    expect_readable(read_back(player.frame(keys).runs(), :ansi16).runs())
+    var player = Player.new(start, (80, 64)), usual = Player.new(start, (80, 64))
+    player.palette = :ansi16
+    frame = player.frame(keys)
+    expect frame.text() == usual.press(keys)
+    expect_readable(read_back(frame.runs(), :ansi16).runs())
   }
 }
 
@@ -77,13 +80,13 @@ test "with 16 colors, every look can be read on every tint, in every kind of til
   ground = each(Footing.all)
   rating = each(Rating.unknown, :estimated(ground), :measured(ground))
   for look in all_looks() {
-    (photo, rated) = (tiles.photo(look), tiles.rated(look, rating))
+    (photo, rated) = (tiles.photo(look, :ansi16), tiles.rated(look, rating, :ansi16))
     kinds: List<Tile> = [
       photo,
       rated,
-      tiles.planned(photo, true),
-      tiles.planned(rated, false),
-      tiles.on_route(look, rating, false),
+      tiles.planned(photo, true, :ansi16),
+      tiles.planned(rated, false, :ansi16),
+      tiles.on_route(look, rating, :ansi16, false),
     ]
     expect_readable(read_back(kinds + kinds.map(tiles.under_cursor), :ansi16).runs())
   }
@@ -95,13 +98,13 @@ test "with 16 colors, the five colors of ground all differ, on any tint and in t
   ground = each(Footing.all)
   rating = each(Rating.unknown, :estimated(ground), :measured(ground))
   looks = Color.all.map(color => Look { color, ripple: :smooth, slope: :flat })
-  expect Set.of(looks.map(look => shown(tiles.rated(look, rating)[0]).color)).size == 5
-  expect Set.of(looks.map(look => shown(tiles.photo(look)[0]).background)).size == 5
+  expect Set.of(looks.map(look => shown(tiles.rated(look, rating, :ansi16)[0]).color)).size == 5
+  expect Set.of(looks.map(look => shown(tiles.photo(look, :ansi16)[0]).background)).size == 5
 }
 
 test "with 16 colors, firm is green, soft is yellow, a trap is red and unknown is black" {
   (ground, color) = each((Footing.firm, tui.Color.green), (:soft, :yellow), (:trap, :red))
   (rating, tint) =
     each((Rating.measured(ground), color), (Rating.estimated(ground), color), (:unknown, :black))
-  expect all_looks().all(look => shown(tiles.rated(look, rating)[1]).background == tint)
+  expect all_looks().all(look => shown(tiles.rated(look, rating, :ansi16)[1]).background == tint)
 }

@@ -1,4 +1,5 @@
 // The panel that's shown once an expedition is over, when the soil is no longer a secret.
+import colors { ColorSupport }
 import extra/term_ui as ui
 import extra/tui { Run, Style }
 import ./app { Debrief }
@@ -14,7 +15,7 @@ table headline(outcome: Outcome) -> (Str, tui.Color) {
   :abandoned => ("ABANDONED", :yellow)
 }
 
-pub fn draw(trip: Expedition, review: Debrief) {
+pub fn draw(trip: Expedition, review: Debrief, palette: ColorSupport) {
   (title, color) = headline(review.outcome)
   ui.label(" {title}", style: Style { color, bold: true, reverse: true })
   figure("Charge used", trip.battery - trip.rover.charge)
@@ -24,13 +25,13 @@ pub fn draw(trip: Expedition, review: Debrief) {
   soil = review.site.soil
   for ground in Color.all {
     ui.styled_text(
-      [tiles.color_name(ground), Run { text: " was {soil.material(ground)}" }],
+      [tiles.color_name(ground, palette), Run { text: " was {soil.material(ground)}" }],
       wraps: false,
     )
   }
 
   ui.label("")
-  notebook.draw("TRUTH", look => :measured(footing(soil.slip(look))))
+  notebook.draw("TRUTH", palette, look => :measured(footing(soil.slip(look))))
 }
 
 fn figure(name: Str, value: Int) { ui.label("{name.pad_end(18)}{"{value}".pad_start(4)}") }

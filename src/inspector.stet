@@ -1,4 +1,5 @@
 // The panel that explains one cell's prediction, by the samples behind it.
+import colors { ColorSupport }
 import extra/term_ui as ui
 import extra/tui { Run, Style }
 import ./expedition { Expedition }
@@ -11,11 +12,11 @@ import ./tiles
 
 const faint = Style { dim: true }
 
-pub fn draw(trip: Expedition, cell: Cell) {
+pub fn draw(trip: Expedition, cell: Cell, palette: ColorSupport) {
   look = trip.terrain().look(cell)
   prediction = trip.forecast(cell)
   ui.label("INSPECT", style: faint)
-  ui.styled_text(tiles.photo(look) + [Run { text: " {look.color}" }], wraps: false)
+  ui.styled_text(tiles.photo(look, palette) + [Run { text: " {look.color}" }], wraps: false)
   ui.label("    {shape(look)}")
   if trip.revealed_site() is some(site) {
     ui.label("In truth {site.slip(cell)}% {footing(site.slip(cell))}", style: Style { bold: true })
@@ -25,7 +26,7 @@ pub fn draw(trip: Expedition, cell: Cell) {
 
   rating = forecast.rating(prediction)
   known = prediction else {
-    ui.label(" Unknown", style: tiles.caption_style(rating))
+    ui.label(" Unknown", style: tiles.caption_style(rating, palette))
     ui.label("")
     ui.text("No {look.color} sample is within one step of this ripple and slope.")
     return
@@ -34,7 +35,7 @@ pub fn draw(trip: Expedition, cell: Cell) {
   source = if known.is_measured { "Measured" } else { "Estimated" }
   ui.label(
     " {source} {sidebar.slip_text(known)} {footing(known.slip)}",
-    style: tiles.caption_style(rating),
+    style: tiles.caption_style(rating, palette),
   )
   ui.label("")
   ui.label("FROM {known.evidence.size.with_noun("SAMPLE", "SAMPLES")}", style: faint)

@@ -1,4 +1,5 @@
 // The two lines under the map that say how to read it.
+import colors { ColorSupport }
 import extra/term_ui as ui
 import extra/tui { Run, Style }
 import ./forecast { Rating }
@@ -8,7 +9,7 @@ import ./tiles
 
 const faint = Style { dim: true }
 
-pub fn draw() {
+pub fn draw(palette: ColorSupport) {
   var glyphs = List<Run>()
   for ripple in Ripple.all {
     glyphs.append(entry(tiles.ripple_glyph(ripple), ripple.name))
@@ -17,9 +18,9 @@ pub fn draw() {
   ui.styled_text(glyphs + entry("/", "tilted") + entry("▲", "steep"), wraps: false)
 
   var tints: List<Run> = [Run { text: "measured ", style: faint }]
-  tints.append(Footing.all.map(footing => swatch(:measured(footing), footing.name)))
+  tints.append(Footing.all.map(footing => swatch(:measured(footing), footing.name, palette)))
   tints.push(Run { text: "  estimated ", style: faint })
-  tints.append(Footing.all.map(footing => swatch(:estimated(footing), footing.name)))
+  tints.append(Footing.all.map(footing => swatch(:estimated(footing), footing.name, palette)))
   tints.push(Run { text: "  " })
   ui.styled_text(tints + entry(tiles.mark(:unknown), "unknown"), wraps: false)
 }
@@ -28,6 +29,6 @@ pub fn entry(glyph: Str, meaning: Str) -> List<Run> {
   [Run { text: glyph }, Run { text: " {meaning}  ", style: faint }]
 }
 
-fn swatch(rating: Rating, name: Str) -> Run {
-  Run { text: " {name}{tiles.mark(rating)}", style: tiles.caption_style(rating) }
+fn swatch(rating: Rating, name: Str, palette: ColorSupport) -> Run {
+  Run { text: " {name}{tiles.mark(rating)}", style: tiles.caption_style(rating, palette) }
 }

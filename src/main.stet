@@ -25,10 +25,12 @@ const time_to_stop = 5s
 // Takes over the terminal, runs the view until it ends, and then puts the terminal back.
 fn run_on_screen(edit app: App) -> ui.Ending {
   (ending, received) = terminal.full_screen(time_to_stop, screen => with ScreenIo = screen.io() {
+    palette = terminal.palette(:output)
+
     // The game ignores the mouse, but a terminal that isn't reporting it sends the wheel as arrows.
-    options = ui.Options { uses_mouse: true, uses_alt: false }
+    options = ui.Options { uses_mouse: true, uses_alt: false, palette }
     ui.run(edit app, options, (edit draft, edit provider) => with ui.View = edit provider {
-      view.show(edit draft)
+      view.show(edit draft, palette)
     })
   })
 

@@ -9,7 +9,7 @@ import ./grid { Direction }
 import ./rover { Move }
 import ./view
 
-pub type Player { pub app: App, pub session: ui.Session }
+pub type Player { pub app: App, pub session: ui.Session, pub palette: ColorSupport = :true_color }
 
 pub fn Player.new(take app: App, size: (Int, Int) = (80, 24)) -> Player {
   Player { app, session: ui.Session.new(size) }
@@ -22,7 +22,9 @@ pub fn Player.on(lines: [Str], battery: Size = 100) -> Player {
 
 pub fn Player.frame(edit self, keys: Str = "") -> Frame {
   @session.send_keys(keys, uses_alt: false)
-  @session.render((edit provider) => with ui.View = edit provider { view.show(edit @app) })
+  @session.render((edit provider) => with ui.View = edit provider {
+    view.show(edit @app, @palette)
+  })
 }
 
 // Types the keys, and returns the text on the screen.

@@ -112,8 +112,8 @@ fn expect_hazard_map(screen: Screen, trip: Expedition) {
   for cell in open_cells(trip) {
     look = trip.terrain().look(cell)
     expect shows(screen.tile(cell), belief(trip.samples, look))
-    expect text_of(screen.tile(cell)[..2]) == tiles.photo(look)[0].text
-    expect screen.tile(cell)[0].style.color == tiles.color_name(look.color).style.color
+    expect text_of(screen.tile(cell)[..2]) == tiles.photo(look, :true_color)[0].text
+    expect screen.tile(cell)[0].style.color == tiles.color_name(look.color, :true_color).style.color
     expect screen.tile(cell)[0].style.underline == trip.rover.tracks.has(cell)
   }
 

@@ -1,5 +1,6 @@
 // The panel beside the map while the rover is driven, which states the price of every move, or of
 // every route.
+import colors { ColorSupport }
 import extra/term_ui as ui
 import extra/tui { Run, Style }
 import ./app { App }
@@ -16,14 +17,14 @@ pub const width = 25
 
 const faint = Style { dim: true }
 
-pub fn moves(trip: Expedition, is_testing: Bool) {
+pub fn moves(trip: Expedition, is_testing: Bool, palette: ColorSupport) {
   ui.label(
     if is_testing { "TEST     COST      SLIP" } else { "DRIVE    COST      SLIP" },
     style: faint,
   )
   for direction in Direction.all {
     move: Move = if is_testing { :test_wheel(direction) } else { :drive(direction) }
-    move_row(trip, "{arrow(direction)} {direction.name}", move)
+    move_row(trip, "{arrow(direction)} {direction.name}", move, palette)
   }
 
   if is_testing {
@@ -32,7 +33,7 @@ pub fn moves(trip: Expedition, is_testing: Bool) {
     ui.label("t test     {"{wheels.test_price}".pad_start(2)}")
   }
 
-  move_row(trip, "b back out", :back_out)
+  move_row(trip, "b back out", :back_out, palette)
   ui.label("")
   wheel_rows(trip.rover.depth)
 }
@@ -44,7 +45,7 @@ table arrow(direction: Direction) -> Str {
   :east  => "→"
 }
 
-fn move_row(trip: Expedition, title: Str, move: Move) {
+fn move_row(trip: Expedition, title: Str, move: Move, palette: ColorSupport) {
   quote = trip.quote(move) else {
     ui.label("{title.pad_end(10)}  -", style: faint)
     return
@@ -58,7 +59,7 @@ fn move_row(trip: Expedition, title: Str, move: Move) {
     },
   ]
   if move is not :back_out {
-    runs.append(tiles.rated(trip.terrain().look(quote.cell), forecast.rating(prediction)))
+    runs.append(tiles.rated(trip.terrain().look(quote.cell), forecast.rating(prediction), palette))
     runs.push(Run { text: slip_text(prediction).pad_start(6) })
   }
 

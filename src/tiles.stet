@@ -1,5 +1,5 @@
 // How one cell of the map is drawn.
-import colors
+import colors { ColorSupport }
 import extra/tui { Run, Style }
 import ./forecast { Rating }
 import ./slip { Footing }
@@ -20,11 +20,42 @@ table pigment(color: Color) -> (u8, u8, u8) {
 
 type Percent = Int where 0 <= it <= 100
 
-fn lit(color: (u8, u8, u8), light: Percent = 100) -> tui.Color {
+fn lit(color: (u8, u8, u8), light: Percent) -> tui.Color {
   :rgb(u8(color.0 * light / 100), u8(color.1 * light / 100), u8(color.2 * light / 100))
 }
 
 const ink = tui.Color.rgb(24, 20, 20)
+
+// Of the 16 basic colors, the nearest to a mix is often unreadable, so these are picked by hand.
+const basic_gray = tui.Color.numbered(8)
+const bright_white = tui.Color.numbered(15)
+
+table basic_pigment(color: Color) -> tui.Color {
+  :rust  => :numbered(9)   // bright red
+  :tan   => :numbered(11)  // bright yellow
+  :gray  => basic_gray
+  :white => bright_white
+  :mauve => :numbered(13)  // bright magenta
+}
+
+fn basic_tint(rating: Rating) -> tui.Color {
+  match rating {
+    :unknown => :black
+    :estimated(:firm) | :measured(:firm) => :green
+    :estimated(:soft) | :measured(:soft) => :yellow
+    :estimated(:trap) | :measured(:trap) => :red
+  }
+}
+
+// Gray takes white text, since a terminal with no bright backgrounds draws it black.
+fn readable_on(background: tui.Color) -> Style {
+  is_dark = background is :black | :red or background == basic_gray
+  Style { color: if is_dark { bright_white } else { :black }, background }
+}
+
+fn paint(color: Color, palette: ColorSupport, light: Percent = 100) -> tui.Color {
+  if palette is :ansi16 { basic_pigment(color) } else { lit(pigment(color), light) }
+}
 
 pub table ripple_glyph(ripple: Ripple) -> Str {
   :smooth  => "-"
@@ -44,13 +75,19 @@ fn texture(look: Look) -> Text {
 }
 
 // The color's initial is faint, and is there for a terminal that has no colors.
-pub fn photo(look: Look) -> Tile {
-  paint = pigment(look.color)
+pub fn photo(look: Look, palette: ColorSupport) -> Tile {
+  background = paint(look.color, palette)
+  ground = if palette is :ansi16 {
+    readable_on(background)
+  } else {
+    Style { color: paint(look.color, palette, 35), background }
+  }
+
   [
-    Run { text: texture(look), style: Style { color: lit(paint, 35), background: lit(paint) } },
+    Run { text: texture(look), style: ground },
     Run {
       text: look.color.name.first_bytes(1),
-      style: Style { color: lit(paint, 94), background: lit(paint) },
+      style: Style { color: paint(look.color, palette, 94), background },
     },
   ]
 }
@@ -86,45 +123,57 @@ pub proof fn no_two_ratings_share_a_mark(a: Rating, b: Rating) {
   claim if mark(a) == mark(b) { a == b }
 }
 
-pub fn caption_style(rating: Rating) -> Style {
+pub fn caption_style(rating: Rating, palette: ColorSupport) -> Style {
+  if palette is :ansi16 { return readable_on(basic_tint(rating)) }
   Style { color: :rgb(235, 235, 235), background: tint(rating) }
 }
 
 // Most of the map starts unknown, so that mark is faint.
-pub fn mark_style(rating: Rating) -> Style {
-  style = caption_style(rating)
+pub fn mark_style(rating: Rating, palette: ColorSupport) -> Style {
+  style = caption_style(rating, palette)
   if rating is :unknown { Style { ..style, color: :rgb(82, 82, 82) } } else { style }
 }
 
-pub fn color_name(color: Color) -> Run {
-  Run { text: color.name.pad_end(6), style: Style { color: lit(pigment(color)), background: ink } }
+pub fn color_name(color: Color, palette: ColorSupport) -> Run {
+  Run {
+    text: color.name.pad_end(6),
+    style: Style { color: paint(color, palette), background: ink },
+  }
 }
 
-// The ground keeps its own color, over the tint.
-pub fn rated(look: Look, rating: Rating, has_tracks: Bool = false) -> Tile {
+// The ground keeps its own color, over the tint. With 16 colors that couldn't be read, so only the
+// mark is tinted.
+pub fn rated(look: Look, rating: Rating, palette: ColorSupport, has_tracks: Bool = false) -> Tile {
   ground = Style {
-    color: lit(pigment(look.color)),
-    background: tint(rating),
+    color: paint(look.color, palette),
+    background: if palette is :ansi16 { :black } else { tint(rating) },
     underline: has_tracks,
   }
 
   [
     Run { text: texture(look), style: ground },
-    Run { text: mark(rating), style: mark_style(rating) },
+    Run { text: mark(rating), style: mark_style(rating, palette) },
   ]
 }
 
 pub const route_mark = "•"
 
-pub fn on_route(look: Look, rating: Rating, has_tracks: Bool) -> Tile {
-  rated(look, rating, has_tracks).first_items(1)
-    + badge(route_mark, :rgb(90, 235, 255), tint(rating))
+pub fn on_route(look: Look, rating: Rating, palette: ColorSupport, has_tracks: Bool) -> Tile {
+  dot: Tile = if palette is :ansi16 {
+    [Run { text: route_mark, style: mark_style(rating, palette) }]
+  } else {
+    badge(route_mark, :rgb(90, 235, 255), tint(rating))
+  }
+
+  rated(look, rating, palette, has_tracks).first_items(1) + dot
 }
 
 // Puts dots in place of the ground's texture, and keeps its last character and its tint. The
-// camera's colors are light, so there the dots are dark.
-pub fn planned(ground: Tile, is_photo: Bool) -> Tile {
-  color: tui.Color = if is_photo { ink } else { :rgb(90, 235, 255) }
+// camera's colors are light, so there the dots are dark, or with 16 colors they're as the texture
+// is.
+pub fn planned(ground: Tile, is_photo: Bool, palette: ColorSupport) -> Tile {
+  on_photo = if palette is :ansi16 { ground[0].style.color } else { ink }
+  color: tui.Color = if is_photo { on_photo } else { :rgb(90, 235, 255) }
   [Run { text: route_mark.repeat(2), style: Style { ..ground[0].style, color } }, ground[1]]
 }
 
@@ -168,7 +217,8 @@ test "no two looks have the same photo, even without color" {
   for color in Color.all {
     for ripple in Ripple.all {
       for slope in Slope.all {
-        texts.add(photo(Look { color, ripple, slope }).map(run => run.text).join(""))
+        tile = photo(Look { color, ripple, slope }, :no_color)
+        texts.add(tile.map(run => run.text).join(""))
       }
     }
   }
@@ -180,7 +230,7 @@ test "each rating has a tint of its own, even with 256 colors" {
   var ratings: List<Rating> = [:unknown]
   for footing in Footing.all { ratings.extend([:estimated(footing), :measured(footing)]) }
   codes = ratings.map(
-    rating => tui.format_runs([Run { text: "x", style: caption_style(rating) }], :ansi256)
+    rating => tui.format_runs([Run { text: "x", style: caption_style(rating, :ansi256) }], :ansi256)
   )
   expect Set.of(codes).size == 7
 }
@@ -189,9 +239,10 @@ test "the map keeps the colors of the ground apart, and visible on any tint, eve
   palette: colors.ColorSupport = each(:ansi16, :ansi256)
   ground = each(Footing.all)
   rating = each(Rating.unknown, :estimated(ground), :measured(ground))
-  var shades: List<tui.Color> = [tint(rating)]
+  var shades: List<tui.Color> = [mark_style(rating, palette).background]
   for color in Color.all {
-    shades.push(rated(Look { color, ripple: :smooth, slope: :flat }, rating)[0].style.color)
+    look = Look { color, ripple: :smooth, slope: :flat }
+    shades.push(rated(look, rating, palette)[0].style.color)
   }
 
   codes = shades.map(color => tui.format_runs([Run { text: "x", style: Style { color } }], palette))
@@ -202,7 +253,7 @@ test "a mark takes one column, and is visible on its tint, even with 16 colors" 
   palette: colors.ColorSupport = each(:ansi16, :ansi256)
   ground = each(Footing.all)
   rating = each(Rating.unknown, :estimated(ground), :measured(ground))
-  shades = [mark_style(rating).color, mark_style(rating).background]
+  shades = [mark_style(rating, palette).color, mark_style(rating, palette).background]
   codes = shades.map(color => tui.format_runs([Run { text: "x", style: Style { color } }], palette))
   expect codes[0] != codes[1] and tui.display_width(mark(rating)) == 1
 }
@@ -212,7 +263,8 @@ test "a planned route is visible on any ground, even with 16 colors" {
   look = Look { color: each(Color.all), ripple: :smooth, slope: :flat }
   ground = each(Footing.all)
   rating = each(Rating.unknown, :estimated(ground), :measured(ground))
-  for tile in [planned(photo(look), true), planned(rated(look, rating), false)] {
+  for (bare, is_photo) in [(photo(look, palette), true), (rated(look, rating, palette), false)] {
+    tile = planned(bare, is_photo, palette)
     shades = [tile[0].style.color, tile[0].style.background]
     codes =
       shades.map(color => tui.format_runs([Run { text: "x", style: Style { color } }], palette))

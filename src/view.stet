@@ -1,4 +1,5 @@
 // How the screen is laid out, and what each key does.
+import colors { ColorSupport }
 import extra/term_ui as ui
 import extra/tui { Run, Style }
 import ./app { App }
@@ -22,10 +23,10 @@ const min_rows = 23
 const battery_cells = 16
 
 // This runs again after every key, so it changes the state only inside `ui.is_pressed`.
-pub fn show(edit app: App) {
+pub fn show(edit app: App, palette: ColorSupport) {
   if ui.is_pressed(:char('q')) { ui.quit() }
   ui.with_size((columns, rows) => {
-    if columns < width or rows < min_rows { ask_for_room() } else { play(edit app, rows) }
+    if columns < width or rows < min_rows { ask_for_room() } else { play(edit app, rows, palette) }
   })
 }
 
@@ -40,15 +41,14 @@ fn ask_for_room() {
   })
 }
 
-fn play(edit app: App, rows: Int) {
+fn play(edit app: App, rows: Int, palette: ColorSupport) {
   handle_keys(edit app)
+
+  // A tall window shows the map above the help, and with 16 colors it couldn't be read if dimmed.
+  is_dim = app.mode is :reading_help(_) and palette is not :ansi16
   ui.row(() => {
     ui.spacer()
-    ui.column(
-      width: :fixed(width),
-      style: Style { dim: app.mode is :reading_help(_) },
-      () => draw(app, rows),
-    )
+    ui.column(width: :fixed(width), style: Style { dim: is_dim }, () => draw(app, rows, palette))
     ui.spacer()
   })
 }
@@ -128,7 +128,7 @@ fn handle_planning(edit app: App) {
   if ui.is_pressed(:char('p')) { app.cancel() }
 }
 
-fn draw(app: App, rows: Int) {
+fn draw(app: App, rows: Int, palette: ColorSupport) {
   ui.styled_text(header(app), wraps: false)
   has_spare_row = rows > min_rows
   if has_spare_row { ui.label("") }
@@ -141,28 +141,28 @@ fn draw(app: App, rows: Int) {
   }
 
   ui.row(height: :fixed(grid.rows), gap: 1, () => {
-    ui.canvas((edit frame) => chart.draw(edit frame, app))
-    ui.column(width: :fixed(sidebar.width), padding: (1, 0), () => side_panel(app))
+    ui.canvas((edit frame) => chart.draw(edit frame, app, palette))
+    ui.column(width: :fixed(sidebar.width), padding: (1, 0), () => side_panel(app, palette))
   })
 
-  legend.draw()
+  legend.draw(palette)
   ui.column(height: :fixed(2), () => ui.text(messages.latest(app)))
   ui.styled_text(key_line(app), wraps: false)
 }
 
-fn side_panel(app: App) {
+fn side_panel(app: App, palette: ColorSupport) {
   if app.mode is :inspecting(cursor) {
-    inspector.draw(app.trip, cursor)
+    inspector.draw(app.trip, cursor, palette)
   } else if app.debrief is some(review) {
-    debrief.draw(app.trip, review)
+    debrief.draw(app.trip, review, palette)
   } else {
     if app.mode is :planning {
       sidebar.routes(app)
     } else {
-      sidebar.moves(app.trip, app.mode is :testing)
+      sidebar.moves(app.trip, app.mode is :testing, palette)
     }
 
-    notebook.draw("KNOWN", look => forecast.rating(app.trip.forecast_for(look)))
+    notebook.draw("KNOWN", palette, look => forecast.rating(app.trip.forecast_for(look)))
   }
 }
 
