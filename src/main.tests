@@ -35,11 +35,13 @@ test "the terminal is put back after SIGTERM" {
   Signals.after(1s, :term)
   _ = main()
   expect Terminal.mode is :normal and Signals.exit_signal == :term
+  expect output_pieces().last() == ""
 }
 
 test "it says so if there's no terminal" {
   Terminal.attached = false
   expect main() == 1 and Log.lines.any(line => line.contains("can't use the terminal"))
+  expect Stdout.out.is_empty()
 }
 
 test "an argument picks the site" {
@@ -63,15 +65,20 @@ test "with no argument, it lands at a random site with that site's battery" {
 
 test "a site that isn't a whole number is refused" {
   Env.arguments = [each("-1", "mars", "18446744073709551616")]
-  expect main() == 2
+  expect main() == 2 and Stdout.out.is_empty()
 }
 
 const leave_full_screen = "\x1b[?1049l"
 
+// Returns the output, cut wherever the terminal was put back.
+fn output_pieces() -> List<Text> {
+  Stdout.out.utf8_lossy().split_text(leave_full_screen).map(piece => copy piece)
+}
+
 // Returns what the game showed just before it last put the terminal back.
 fn last_frame(columns: tui.Dimension, rows: tui.Dimension) -> tui.Frame {
   var screen = tui.Pane.new(columns, rows, 0)
-  pieces = Stdout.out.utf8_lossy().split_text(leave_full_screen).map(piece => copy piece)
+  pieces = output_pieces()
   _ = screen.push(pieces[pieces.size - 2])
   screen.frame(0)
 }
@@ -166,4 +173,14 @@ test "with 16 colors, the ground can be read on the map, in PLAN, in the camera 
   rows = last_frame(80, 24).runs()
   expect rows[2][0].style.color is not :usual
   expect_readable(rows)
+}
+
+test "q and Ctrl-C leave the site's number on the terminal" {
+  run_as_written()
+  (columns, keys, exit_code, site) =
+    each((80, "q", 0, 4217), (80, "ayn\x03", 130, 4218), (79, "q", 0, 4217))
+  Terminal.columns = columns
+  Env.arguments = ["4217"]
+  Stdin.after(1s, keys)
+  expect main() == exit_code and output_pieces().last() == "You were at site {site}.\n"
 }
