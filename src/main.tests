@@ -6,6 +6,7 @@ import tasks
 import unix { FakeTerminal }
 import extra/tui
 import ./contrast { expect_readable }
+import ./player { openings }
 
 with Env = FakeEnv.new(),
   Log = FakeLog.new(),
@@ -183,4 +184,16 @@ test "q and Ctrl-C leave the site's number on the terminal" {
   Env.arguments = ["4217"]
   Stdin.after(1s, keys)
   expect main() == exit_code and output_pieces().last() == "You were at site {site}.\n"
+}
+
+test "quitting from anywhere leaves the number of the random site that was on the screen" {
+  run_as_written()
+  Stdin.after(1s, each(openings + ["ayr", "ayn", "aynayn", "\x1a"]))
+
+  // The keys that follow are too late to go to another site.
+  Stdin.after(2s, each("q", "\x03") + "ayn")
+  _ = main()
+  site = last_screen(80, 24).lines()[0].words().last() else panic("there's no top line")
+  expect output_pieces().last() == "You were at site {site}.\n"
+  expect Stdout.out.utf8_lossy().count("You were") == 1
 }
