@@ -61,3 +61,4 @@ None.
 - Under 80 columns or 23 rows, the screen has only "Enlarge the window to 80 by 23, or press q to quit.", wrapped, as far as it fits. Every key but `q` and Ctrl-C is dropped there, even Ctrl-Z.
 - The top line leaves out the game's title if that would cut the site's number short.
 - A retry forgets every sample. Nothing is saved, and `q` quits at once.
+- After `q` or Ctrl-C, even in a window that's too small, the terminal is put back and then standard output gets one line, such as "You were at site 4217." There's no such line when a signal ends the game, or when it can't start.

@@ -8,6 +8,8 @@ Drive a Mars rover to three outcrops before its battery runs out. You can see ea
 
 It needs a window of at least 80 by 23, and is best with 256 colors or more. In a smaller window it asks you to enlarge it, and the game waits just as it was.
 
+Nothing is saved, but `q` and Ctrl-C leave a line such as "You were at site 4217.", so that you can land there again.
+
 | Key | What it does |
 |-|-|
 | arrows, or `h` `j` `k` `l` | Drive. The panel states each move's cost before you make it. |
@@ -83,6 +85,7 @@ The limits in package.stet keep the game from saving anything. They also keep th
 
 ## What's only tested
 - **The keys:** that each makes the move that the screen offers and no other, in the right direction, that the help goes back to what it interrupted, that a refused test says why and asks again, and that `q` quits from anywhere.
+- **Quitting:** that `q` and Ctrl-C leave the last site's number on the terminal, and that a signal doesn't.
 - **The mouse:** that the terminal is told to report it, again after Ctrl-Z, and to stop whenever the game ends or is suspended, and that no report changes the game.
 - **The window:** that every size shows the whole game or only the notice, that 23 rows show all that 24 do, and that no key changes the game while the window is too small.
 - **The prices on the screen:** that the DRIVE and TEST panels and the report show what's charged, and that a priced move is dim exactly when it costs more than the charge left.

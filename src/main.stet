@@ -34,9 +34,18 @@ fn run_on_screen(edit app: App) -> ui.Ending {
     })
   })
 
-  // If a signal stopped the program, it exits by that signal once main has returned.
-  if received is some(signal) { Signals.exit_with_signal(signal) }
+  match received {
+    // If a signal stopped the program, it exits by that signal once main has returned.
+    some(signal) => Signals.exit_with_signal(signal)
+    none => print_last_site(app)
+  }
+
   ending
+}
+
+fn print_last_site(app: App) {
+  // The terminal may have been closed, and that mustn't change the exit code.
+  io.write_stdout("You were at site {app.site_number}.\n") catch _ {}
 }
 
 fn main() -> u8 {

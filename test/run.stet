@@ -38,6 +38,7 @@ fn main() {
   terminal.add("ay".bytes)
   wait_for(terminal, edit screen, "was bedrock")
   terminal.add("q".bytes)
+  wait_for(terminal, edit screen, "You were at site 1.")
 
   // Read to the end, since it can't end while the terminal's buffer is full.
   while tasks.limit_waits(10s, () => terminal.next()) is not none {}
