@@ -68,7 +68,9 @@ These are proved for any goal and any kind of route. That PLAN uses the goal tha
 - If there's a route of that kind, the cheapest is found, and ties go as NOTES.md says. Routes never back out, so backing out may be cheaper, or get you to a goal that has no route.
 - Wherever you could really get by driving alone, even with spins on the way, daring has a route, and its cost is no more than that drive's.
 - Whenever the gamble has a route, daring has one that costs no more.
-- A route doesn't depend on the soil, except through the samples.
+- Backing out is offered exactly when the map has no route of that kind from here, and has one from where backing out would leave the rover. Until the expedition ends, you can then really back out to there, for just the price that's given. That this becomes the message is only tested.
+- Wherever you could really get by backing out once and then driving, daring has a route or offers backing out.
+- Neither a route nor the offer to back out depends on the soil, except through the samples.
 - Enter drives the chosen route until the next step is unmeasured, or it reaches a new outcrop or the goal. It costs exactly those steps' planned price, never spins, ends with the wheels as planned, and leaves the expedition just as driving them one by one would.
 - Until the expedition ends, Enter is refused exactly when it has no step or the charge can't pay for them all. A refusal changes nothing but the message.
 

@@ -1,6 +1,7 @@
 // Finds the best route to a goal for a driver who knows only what the map does.
 import ./expedition { Expedition, after_move }
 import ./grid { Cell, Direction, columns, rows }
+import ./leg { stance_of }
 import ./site { Site }
 import ./survey { Certainty, Risk, Stance, Step, Survey }
 
@@ -21,6 +22,10 @@ pub fn Plan.cells(self) -> List<Cell> { @steps.map(step => step.to.cell) }
 pub spec fn is_route(map: Survey, risk: Risk, from: Stance, goal: Cell, steps: [Step]) -> Bool {
   if steps.size == 0 { return from.cell == goal }
   map.is_step(risk, from, steps[0]) and is_route(map, risk, steps[0].to, goal, steps[1..])
+}
+
+spec fn has_route(map: Survey, risk: Risk, from: Stance, goal: Cell) -> Bool {
+  any steps: List<Step> { is_route(map, risk, from, goal, steps) }
 }
 
 spec fn score_of(steps: [Step]) -> (Int, Int, Int) {
@@ -67,6 +72,17 @@ pub fn best(trip: Expedition, risk: Risk, goal: Cell) -> Plan? {
 // Returns the price of backing out, if that would open a route where there's none. It goes by the
 // map as it is, since what backing out would measure is still hidden.
 pub fn way_out(trip: Expedition, risk: Risk, goal: Cell) -> Int? {
+  spec map = Survey.new(trip)
+  spec freed = Stance { cell: trip.rover.tracks.last() else trip.rover.cell, depth: 0 }
+  claim (result is not none)
+    == (not has_route(map, risk, map.start, goal) and has_route(map, risk, freed, goal))
+
+  // The player can really get there, for just that price.
+  claim if result is some(price) and trip.outcome() is none {
+    after_move(trip, :back_out).rover.charge == trip.rover.charge - price
+      and stance_of(after_move(trip, :back_out)) == freed
+  }
+
   quote = try trip.quote(:back_out)
   search = Search.settled(Survey.new(trip), risk, goal)
   opens_route = search.best_from(search.map.start) is none
@@ -79,6 +95,7 @@ pub proof fn twins_plan_alike(a: Expedition, b: Expedition, risk: Risk, goal: Ce
   require a.is_twin_of(b)
 
   claim best(a, risk, goal) == best(b, risk, goal)
+  claim way_out(a, risk, goal) == way_out(b, risk, goal)
 
   // The search is given nothing but the survey.
   survey.twins_survey_alike(a, b)
@@ -122,6 +139,19 @@ pub proof fn daring_matches_any_drive(trip: Expedition, drives: [Direction]) {
   // Measured ground slips as it was measured, and no ground slips less than 0%.
   prove is_hopeful(map, trip.hidden_site())
   daring_follows_drives(map, map.start, trip, drives)
+}
+
+// Wherever backing out once and then driving really leads, daring has a route or offers a way out.
+pub proof fn daring_hides_no_way_out(trip: Expedition, drives: [Direction]) {
+  require after_move(trip, :back_out) returns _, drives_return(after_move(trip, :back_out), drives)
+
+  spec goal = after_drives(after_move(trip, :back_out), drives).rover.cell
+  claim best(trip, :daring, goal) is not none or way_out(trip, :daring, goal) is not none
+
+  map = Survey.new(trip)
+  freed = after_move(trip, :back_out)
+  prove is_hopeful(map, trip.hidden_site())
+  daring_follows_drives(map, stance_of(freed), freed, drives)
 }
 
 // A route's price, its unknown steps and its estimated steps. The lowest is best.
