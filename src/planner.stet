@@ -150,6 +150,8 @@ pub proof fn daring_hides_no_way_out(trip: Expedition, drives: [Direction]) {
 
   map = Survey.new(trip)
   freed = after_move(trip, :back_out)
+
+  // Even the map from before backing out never assumes more slip than there is.
   prove is_hopeful(map, trip.hidden_site())
   daring_follows_drives(map, stance_of(freed), freed, drives)
 }
