@@ -4,7 +4,8 @@ import extra/tui { Run, Style }
 import ./app { App }
 import ./fixtures { all_looks, under_way }
 import ./forecast { Rating }
-import ./player { Player, openings, read_back }
+import ./player { Player, openings }
+import ./reader { read_back }
 import ./slip { Footing }
 import ./terrain { Color, Look }
 import ./tiles { Tile }

@@ -1,6 +1,7 @@
 import ./app { App }
 import ./fixtures { at, under_way }
 import ./player { Key, Player }
+import ./reader { message }
 
 test "the whole of the help fits, and no key drives while it's open" {
   var player = Player.on(["."])
@@ -17,7 +18,7 @@ test "the help gives the keys for planning, and covers no message even at 80 by 
   (before, screen) = (player.press(), player.press("?"))
   expect screen.contains(each("│ p  ", "1, 2 and 3", "s, e,", "g or d", "│ Enter  ", "to go back."))
   expect screen.contains("Daring takes") and screen.contains("and unknown ground to slip 0%.")
-  expect screen.lines()[20..22] == before.lines()[20..22]
+  expect message(screen) == message(before)
 }
 
 test "q quits from the help too" {

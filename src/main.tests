@@ -7,6 +7,7 @@ import unix { FakeTerminal }
 import extra/tui
 import ./contrast { expect_readable }
 import ./player { openings }
+import ./reader { top_line }
 
 with Env = FakeEnv.new(),
   Log = FakeLog.new(),
@@ -193,7 +194,8 @@ test "quitting from anywhere leaves the number of the random site that was on th
   // The keys that follow are too late to go to another site.
   Stdin.after(2s, each("q", "\x03") + "ayn")
   _ = main()
-  site = last_screen(80, 24).lines()[0].words().last() else panic("there's no top line")
+  top = top_line(last_screen(80, 24))
+  site = top.words().last() else panic("there's no top line")
   expect output_pieces().last() == "You were at site {site}.\n"
   expect Stdout.out.utf8_lossy().count("You were") == 1
 }

@@ -1,11 +1,12 @@
 // The marks, as a terminal with few colors or none shows them.
 import ./app { App }
-import ./player { Player, on_terminal }
 import ./grid
+import ./player { Player }
+import ./reader { legend, map_and_panel, on_terminal, panel }
 
 // Returns the mark of each cell of the map, apart from the rover and the outcrops.
 fn map_marks(screen: Str) -> Text {
-  rows = screen.lines()[2..].map(line => line.pad_end(80).char_list())
+  rows = map_and_panel(screen).map(line => line.pad_end(80).char_list())
   marks = grid.all_cells().map(cell => rows[cell.row][3 * cell.column + 2])
   marks.filter(mark => mark is not 'o' | ']').map(mark => "{mark}").join("")
 }
@@ -26,19 +27,19 @@ test "with 16 colors, so does an estimated trap, but the true ground has no esti
   var player = Player.new(App.at_site(6))
   player.palette = :ansi16
   screen = on_terminal(player.frame("tk"), :ansi16)
-  expect screen.lines()[3].cut_text("↑ north").1?.contains(" ~~! ") == true
-  expect screen.lines()[4].cut_text("↓ south").1?.contains(" ::* ") == true
+  expect panel(screen)[1].cut_text("↑ north").1?.contains(" ~~! ") == true
+  expect panel(screen)[2].cut_text("↓ south").1?.contains(" ::* ") == true
 
   marks = map_marks(screen)
   expect ["!", "*", "?"].map(mark => marks.count(mark)) == [9, 21, 272]
   expect screen.contains("rust   ??? **? !*? **?")
 
-  truth = on_terminal(player.frame("ay"), :ansi16).lines()[2..19].join("\n")
+  truth = map_and_panel(on_terminal(player.frame("ay"), :ansi16)).join("\n")
   expect truth.contains("TRUTH") and not truth.contains(each(".", "±", "*"))
 }
 
 test "the legend gives all seven marks" {
   var player = Player.on(["."])
-  expect player.press().lines()[20]
+  expect legend(player.press())[1]
     == "measured  firm  soft+ trap!  estimated  firm. soft± trap*  ? unknown"
 }

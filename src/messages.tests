@@ -1,4 +1,5 @@
 import ./player { Player }
+import ./reader { message_lines, top_line }
 
 // No site has a larger battery than this.
 type Battery = Int where 2 <= it <= 210
@@ -7,10 +8,10 @@ type Keys = h | j | k | l | th | tj | tk | tl | b
 
 // The report and the ending share one row, and the caption has the next.
 fn expect_stranded(screen: Str, charge: Size) {
-  rows = screen.lines()
-  expect rows[0].words().get(1) == "{charge}" and screen.contains("STRANDED")
-  expect rows[21].ends_with(if charge == 0 { ". Out of charge." } else { ". Charge too low." })
-  expect rows[22] == "This is the ground as it really was. Your tracks are underlined."
+  lines = message_lines(screen)
+  expect top_line(screen).words().get(1) == "{charge}" and screen.contains("STRANDED")
+  expect lines[0].ends_with(if charge == 0 { ". Out of charge." } else { ". Charge too low." })
+  expect lines[1] == "This is the ground as it really was. Your tracks are underlined."
 }
 
 test "no screen says that the charge is out while some is left" (
@@ -46,5 +47,5 @@ test "a stranding shows whole at 80 by 24, whatever the last move was" {
   var player = Player.on(lines, used + left)
   screen = player.press(keys)
   expect_stranded(screen, left)
-  expect screen.lines()[21].contains(" for {report.price} charge. Slip was {report.slip}%: ")
+  expect message_lines(screen)[0].contains(" for {report.price} charge. Slip was {report.slip}%: ")
 }

@@ -3,6 +3,7 @@ import ./app { App }
 import ./expedition { after_move }
 import ./fixtures { at, patchwork, site_of, spelled, under_way, wander }
 import ./player { Player }
+import ./reader { message }
 import ./rover { Move, Rover }
 
 // The lines are as for `site_of`.
@@ -124,22 +125,22 @@ fn expect_way_out_as_shown(trip: Expedition, risk: Risk, goal: Cell) -> Bool {
   var player = Player.new(App.new(7, trip))
   player.app.aim_at(goal)
   player.app.choose(risk)
-  message = player.press("p").lines()[21..23].join("\n").trim()
+  said = message(player.press("p"))
   expect player.app.trip == trip
 
   if plain_best(trip, trip.rover, risk, goal) is not none {
-    expect not message.contains("No such route") and not message.contains("Backing out")
+    expect not said.contains("No such route") and not said.contains("Backing out")
     return false
   }
 
   freed = after_move(trip, :back_out).rover
   if plain_best(trip, freed, risk, goal) is none {
-    expect message == "No such route from here."
+    expect said == "No such route from here."
     return false
   }
 
   price = trip.rover.charge - freed.charge
-  expect message == "No such route from here.\nBacking out, for {price} charge, would open one."
+  expect said == "No such route from here.\nBacking out, for {price} charge, would open one."
   true
 }
 

@@ -4,8 +4,11 @@ import extra/tui { Frame }
 import ./app { App }
 import ./expedition { Expedition, after_move }
 import ./fixtures { at, patchwork, spelled, wander }
-import ./grid
-import ./player { Player, is_dim, key_for, keys_for, on_terminal }
+import ./grid { Cell }
+import ./player { Player, key_for }
+import ./reader {
+  Screen, figures, is_dim, key_line, message, message_lines, on_terminal, panel, without_blank_line,
+}
 import ./survey { Risk }
 
 const escape = "\x1b"
@@ -19,23 +22,6 @@ fn way_out_for(price: Int) -> Text {
 }
 
 fn at_4217() -> Player { Player.new(App.at_site(4217)) }
-
-// Returns the lines beside the map.
-fn panel(screen: Str) -> List<Text> {
-  screen.lines()[2..19].map(line => {
-    chars = line.pad_end(80).char_list()
-    copy chars[56..].map(char => "{char}").join("").trim_end()
-  })
-}
-
-// Returns the steps and the cost on each row of PLAN.
-fn figures(screen: Str) -> List<Text> {
-  lines = panel(screen)
-  expect lines[0] == "PLAN        STEPS  COST"
-  lines[1..6].map(line => line.words().list().last_items(2).join(" "))
-}
-
-fn message(screen: Str) -> Text { screen.lines()[21..23].join("\n").trim() }
 
 test "the first PLAN has the goal on the rover, and only gamble and daring cross unknown ground" {
   var player = at_4217()
@@ -141,7 +127,7 @@ test "Enter wins on the last outcrop, short of the goal" {
 
   screen = player.press(enter)
   expect screen.starts_with("Charge  62") and screen.contains("MISSION COMPLETE")
-  expect screen.lines()[21]
+  expect message_lines(screen)[0]
     == "Drove 1 step, for 2 charge. Slip was 14%: firm. That's all three outcrops!"
   expect player.press("p") == screen
 }
@@ -166,14 +152,15 @@ test "Enter is refused whole if the charge can't pay for it all, and a shorter l
 
   screen = player.press(enter)
   expect screen.starts_with("Charge   1") and screen.contains("STRANDED")
-  expect screen.lines()[21] == "Drove 1 step, for 2 charge. Slip was 37%: soft. Charge too low."
+  expect message_lines(screen)[0]
+    == "Drove 1 step, for 2 charge. Slip was 37%: soft. Charge too low."
 }
 
 test "a route that takes the last of the charge isn't dim, and Enter drives it" {
   var player = Player.on(["."], 6)
   frame = player.frame("lpll")
   expect not row_titles.any(title => is_dim(frame, title))
-  expect player.press(enter).lines()[21]
+  expect message_lines(player.press(enter))[0]
     == "Drove 2 steps, for 4 charge. Slip was 4%: firm. Out of charge."
 }
 
@@ -205,14 +192,12 @@ test "a refusal's reason stays until the goal or the choice changes, or PLAN clo
 test "PLAN shows whole at 80 by 23 with no colors, and Enter is dropped in a smaller window" {
   var player = Player.new(App.at_site(4217), (80, 23))
   frame = player.frame("thtlp3")
-  screen = "\n" + on_terminal(frame, :no_color)  // The helpers count on a blank line.
+  screen = on_terminal(frame, :no_color)
   expect figures(screen) == ["- -", "- -", "12 ~27", "12 ~27", "2 4"]
   expect panel(screen)[8] == "Wheels free" and panel(screen)[15].starts_with("mauve")
-  expect screen.lines()[21..24] == [
-    "12 steps: 3 measured, 7 estimated, 2 unknown.",
-    "Enter stops with the wheels free.",
-    plan_keys,
-  ]
+  expect message(screen)
+    == "12 steps: 3 measured, 7 estimated, 2 unknown.\nEnter stops with the wheels free."
+  expect key_line(screen) == plan_keys
 
   player.session.resize((80, 13))
   _ = player.frame(enter)
@@ -233,21 +218,19 @@ test "the wheels and KNOWN stay where they are, and closing PLAN leaves the scre
   expect player.frame(each("p", escape)).runs() == before.runs()
 }
 
-// Returns the column of the map's top row that has the cursor.
-fn cursor_column(frame: Frame) -> Int? {
-  runs = frame.runs()[2]
-  before = runs[..try runs.find_where(run => run.style.reverse)]
-  before.sum(run => run.text.char_count()) / 3
+fn cursor(frame: Frame) -> Cell? {
+  screen = Screen.new(frame)
+  grid.all_cells().first_where(cell => screen.tile(cell).any(glyph => glyph.style.reverse))
 }
 
 test "the cursor starts on the rover and stops at the edge, and a later PLAN is as it was left" {
   var player = Player.on(["...1.2.3"])
-  expect cursor_column(player.frame("lp")) == 1
-  expect cursor_column(player.frame("pl")) is none
-  expect cursor_column(player.frame("p")) == 1
+  expect cursor(player.frame("lp")) == at(1, 0)
+  expect cursor(player.frame("pl")) is none
+  expect cursor(player.frame("p")) == at(1, 0)
   expect message(player.press()).starts_with("1 step: 1 measured, 0 estimated, 0 unknown.")
   for (keys, column) in [("hhhk", 0), ("1", 3), ("2", 5), ("3", 7), ("\x1b[C", 8)] {
-    expect cursor_column(player.frame(keys)) == column
+    expect cursor(player.frame(keys)) == at(column, 0)
   }
 
   expect player.press("epjp").contains(">e estimated") and player.app.goal() == at(8, 0)
@@ -255,9 +238,9 @@ test "the cursor starts on the rover and stops at the edge, and a later PLAN is 
 
 test "the key lines show whole" {
   var player = Player.on(["."])
-  expect player.press().lines()[23]
+  expect key_line(player.press())
     == "←↑↓→ drive  t test  b back  p plan  i inspect  v view  a give up  ? help  q quit"
-  expect player.press("p").lines()[23] == plan_keys
+  expect key_line(player.press("p")) == plan_keys
 }
 
 test "daring has a route where the estimates rule out every other" {
@@ -278,11 +261,12 @@ test "daring has a route where the estimates rule out every other" {
   expect panel(screen)[8] == "Wheels free" and panel(screen)[10].starts_with("KNOWN")
   expect spelled(player.app.plan(:daring)) == "wwwnnnn" + "w".repeat(11)
   expect screen.count("••") == 17
-  expect screen.lines()[22..24] == ["Enter stops with the wheels sunk 3.", plan_keys]
+  expect message_lines(screen)[1] == "Enter stops with the wheels sunk 3."
+  expect key_line(screen) == plan_keys
 
   var short = Player.new(player.app, (80, 23))
   plain = on_terminal(short.frame(), :no_color)
-  expect plain.lines()[..23] == screen.lines()[..1] + screen.lines()[2..]
+  expect plain.lines()[..23] == without_blank_line(screen.lines())
 
   expect figures(player.press("1"))[3] == "12 ~32"
   expect figures(player.press("3"))[3] == "21 ~59" and player.press().starts_with("Charge 165")
@@ -365,7 +349,7 @@ test "PLAN says when backing out would open a route of the chosen kind" {
   expect message(screen) == way_out_for(8) and player.press("b") == screen
 
   var short = Player.new(player.app, (80, 23))
-  expect short.press().lines() == screen.lines()[..1] + screen.lines()[2..]
+  expect short.press().lines() == without_blank_line(screen.lines())
 
   for key in ["s", "e"] { expect message(player.press(key)) == no_route }
   expect message(player.press("d")) == way_out_for(8)

@@ -1,7 +1,7 @@
 // Plays the game through its keys and its screen, with no terminal.
 import colors { ColorSupport }
 import extra/term_ui as ui
-import extra/tui { Frame, Run }
+import extra/tui { Frame }
 import ./app { App }
 import ./expedition { Expedition }
 import ./fixtures { site_of }
@@ -77,21 +77,4 @@ pub fn keys_for(move: Move) -> Text {
     :test_wheel(direction) => "t{key_for(direction)}"
     :back_out => "b"
   }
-}
-
-pub fn is_dim(frame: Frame, row: Str) -> Bool {
-  runs = frame.runs().flat_map(line => line)
-  found = runs.first_where(run => run.text.contains(row)) else panic("{row} isn't on the screen")
-  found.style.dim
-}
-
-// Returns the rows as a terminal with this palette shows them.
-pub fn read_back(rows: [List<Run>], palette: ColorSupport) -> Frame {
-  var pane = tui.Pane.new(80, rows.size, 0)
-  _ = pane.push(rows.map(runs => tui.format_runs(runs, palette)).join("\r\n"))
-  pane.frame(0)
-}
-
-pub fn on_terminal(frame: Frame, palette: ColorSupport) -> Text {
-  read_back(frame.runs(), palette).text()
 }

@@ -1,8 +1,7 @@
 // What a refused move leaves on the screen, and what the next key does.
 import ./app { App }
 import ./player { Key, Player }
-
-fn message(screen: Str) -> Text { screen.lines()[21..23].join("\n") }
+import ./reader { all_but_the_message, message }
 
 test "a test that's off the map is still a test, and doesn't turn into a drive" {
   var player = Player.new(App.at_site(4217))
@@ -46,11 +45,10 @@ test "a player who tries every refused move sees only other messages than one wh
 
     for blunder in Blunder.all.filter(blunder => usual.contains(blunder.row)) {
       screen = blunderer.press(blunder.key)
-      expect message(screen)
-        == "{blunder.reason}\n{if is_testing { "Test which way?" } else { "" }}"
+      expect message(screen) == blunder.reason + if is_testing { "\nTest which way?" } else { "" }
       expect blunderer.press("??") == screen
     }
 
-    expect screen.replace(message(screen), message(usual)) == usual
+    expect all_but_the_message(screen) == all_but_the_message(usual)
   }
 }

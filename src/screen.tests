@@ -1,50 +1,16 @@
 // Reads the whole screen back, a cell at a time, and compares it with what the samples say.
 import random
-import extra/tui { Frame, Style }
 import ./app { App }
 import ./expedition { Expedition, after_move }
 import ./fixtures { all_looks, at, patchwork, under_way, wander }
 import ./forecast { Rating, Sample }
 import ./grid { Cell }
 import ./player { Player, keys_for }
+import ./reader { Glyph, Screen, content, message_lines, panel, text_of }
 import ./slip { Footing }
 import ./survey { Risk }
 import ./terrain { Look }
 import ./tiles
-
-// Where things are at 80 by 24.
-const map_row = 2
-const panel_column = 56
-const table_column = 63
-
-data Glyph { char: Char, style: Style }
-
-type Screen { rows: List<List<Glyph>> }
-
-fn Screen.new(frame: Frame) -> Screen {
-  rows = frame.runs().map(runs => runs.flat_map(run => run.text.char_list()
-    .map(char => Glyph { char, style: run.style })))
-  Screen { rows }
-}
-
-fn text_of(glyphs: [Glyph]) -> Text { glyphs.map(glyph => "{glyph.char}").join("") }
-
-fn Screen.tile(self, cell: Cell) -> [Glyph] {
-  @rows[map_row + cell.row][3 * cell.column..3 * cell.column + 3]
-}
-
-fn Screen.table_entry(self, look: Look) -> Glyph {
-  heading = @rows.find_where(row => text_of(row).contains("-/▲ :/▲")) else panic("no table")
-  @rows[heading + 1 + Int(look.color)][table_column + 4 * Int(look.ripple) + Int(look.slope)]
-}
-
-// Returns the panel's lines that aren't blank.
-fn Screen.panel(self) -> List<Text> {
-  lines = @rows[map_row..map_row + grid.rows].map(
-    row => copy text_of(row[min(panel_column, row.size)..]).trim()
-  )
-  lines.filter(line => not line.is_empty())
-}
 
 // What NOTES.md says that the map should predict. This calls nothing in forecast.stet.
 data Belief { slip: Int, is_measured: Bool, evidence: List<Sample> }
@@ -121,18 +87,20 @@ fn expect_hazard_map(screen: Screen, trip: Expedition) {
     expect shows([screen.table_entry(look)], belief(trip.samples, look))
   }
 
+  lines = panel(screen.text)
   for index, direction in grid.Direction.all {
     ahead = trip.rover.cell.toward(direction) else continue
     held = belief(trip.samples, trip.terrain().look(ahead))
-    expect screen.panel()[1 + index].ends_with(" {slip_shown(held)}")
-    expect shows(screen.rows[map_row + 1 + index][panel_column + 14..panel_column + 17], held)
+    expect lines[1 + index].ends_with(" {slip_shown(held)}")
+    expect shows(screen.panel_tile(1 + index), held)
   }
 }
 
 // The report gives the true slip, and what the map had said before the move.
 fn expect_report(screen: Screen, before: Expedition, after: Expedition) {
   sample = after.samples.last() else panic("nothing was measured")
-  (report, hindsight) = (text_of(screen.rows[21]), text_of(screen.rows[22]))
+  lines = message_lines(screen.text)
+  (report, hindsight) = (lines[0], lines[1])
   expect report.contains("Slip was {sample.slip}%: ")
   expect report.trim().ends_with(" {footing_of(sample.slip)}.")
   if after.reached != before.reached { return }
@@ -155,7 +123,7 @@ fn expect_inspection(edit player: Player, cell: Cell) {
   screen = Screen.new(player.frame(keys))
   _ = player.frame("i")
 
-  said = screen.panel()[3..]
+  said = content(panel(screen.text)[3..].join("\n"))
   known = belief(trip.samples, trip.terrain().look(cell)) else {
     expect said[0] == "Unknown"
     return

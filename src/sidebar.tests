@@ -2,7 +2,8 @@ import random
 import ./app { App }
 import ./expedition { after_move }
 import ./fixtures { at, under_way }
-import ./player { Key, Player, is_dim, key_for, keys_for }
+import ./player { Key, Player, keys_for }
+import ./reader { is_dim }
 
 test "each drive shows its price, its ground and what's known of its slip" {
   var player = Player.on(["..^", "./"])

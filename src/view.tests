@@ -2,6 +2,7 @@ import ./app { App }
 import ./expedition { Expedition }
 import ./fixtures { at, site_of }
 import ./player { Player }
+import ./reader { top_line }
 import ./soil { Material }
 import ./terrain { Color }
 import ./tiles
@@ -127,8 +128,7 @@ test "the top line shows the charge, the outcrops and the site, for a number of 
   digits = each(1..=20)
   number = "1".repeat(digits).to_u64() else panic("a u64 has up to 20 digits")
   var player = Player.new(App.new(number, Expedition.new(site_of([]), 210)), (each(80, 200), 24))
-  screen = player.press()
-  top = screen.lines()[0].trim()
+  top = copy top_line(player.press()).trim()
   expect top.starts_with("Charge 210 ") and top.contains("Outcrops [1][2][3]")
   expect top.ends_with(" site {number}")
   if digits <= 8 { expect top.contains("TRUST THE WHEELS") }

@@ -2,14 +2,15 @@
 import ./app { App }
 import ./fixtures { under_way }
 import ./player { Key, Player, openings }
+import ./reader { content, map_and_panel, without_blank_line }
 
 const notice = "Enlarge the window to 80 by 23, or press q to quit."
 
 test "at 80 by 23, the first screen loses only its blank line" {
   var usual = Player.new(App.at_site(4217)), short = Player.new(App.at_site(4217), (80, 23))
   (whole, screen) = (usual.press(), short.press())
-  expect screen.lines() == whole.lines()[..1] + whole.lines()[2..]
-  expect screen.lines()[1..18].join("\n").contains(each("[1]", "[2]", "[3]"))
+  expect screen.lines() == without_blank_line(whole.lines())
+  expect map_and_panel(screen).join("\n").contains(each("[1]", "[2]", "[3]"))
 }
 
 test "a window that's a column or a row too small says so, and q quits" {
@@ -35,11 +36,6 @@ test "backing out isn't charged while the window is too small for its price" {
   screen = player.press("b")
   expect screen.contains("Backed out, for 12 charge.") and screen.starts_with("Charge 103")
   expect screen.contains("DRIVE    COST")
-}
-
-// Returns the lines that aren't blank, without their margins.
-fn content(screen: Str) -> List<Text> {
-  screen.lines().filter(line => not line.is_blank()).map(line => copy line.trim())
 }
 
 test "a window of any size shows the whole game, or else only as much of the notice as fits" {
@@ -80,7 +76,7 @@ test "23 rows show all that 24 do, at any point in any game" (seed: u32, keys: L
     var usual = Player.new(start), short = Player.new(start, (80, 23))
     for typed in [opening] + keys.first_items(4).map(key => copy key.typed) {
       whole = usual.frame(typed).runs()
-      expect short.frame(typed).runs() == whole[..1] + whole[2..]
+      expect short.frame(typed).runs() == without_blank_line(whole)
     }
   }
 }
