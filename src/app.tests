@@ -14,14 +14,14 @@ test "a site lands with the battery for its par, and so does a retry" {
     (17, 125, 210),
   )
 
-  var player = Player.new(App.at_site(u64(number)))
+  var player = Player.at_site(u64(number))
   expect player.press().starts_with("Charge {battery}")
   expect player.press("ay").contains("Par, by route •{"{par}".pad_start(7)}")
   expect player.press("r").starts_with("Charge {battery}")
 }
 
 test "the next site has its own battery" {
-  var player = Player.new(App.at_site(0))
+  var player = Player.at_site(0)
   expect player.press().starts_with("Charge 155")
   screen = player.press("ayn")
   expect screen.contains("site 1\n") and screen.starts_with("Charge 185")

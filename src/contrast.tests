@@ -1,7 +1,6 @@
 // Whether the ground can be read on a terminal that has 16 colors.
 import colors
 import extra/tui { Run, Style }
-import ./app { App }
 import ./fixtures { all_looks, under_way }
 import ./forecast { Rating }
 import ./player { Player, openings }
@@ -67,9 +66,9 @@ pub fn expect_readable(rows: [List<Run>]) {
 
 // In a tall window, the help leaves the map showing.
 test "with 16 colors, the ground can be read on any screen" (seed: u32, move_count: u8) {
-  start = App.new(7, under_way(seed, move_count))
+  trip = under_way(seed, move_count)
   for keys in openings + ["p1d", "p1dv", "v?"] {
-    var player = Player.new(start, (80, 64)), usual = Player.new(start, (80, 64))
+    var player = Player.during(trip, (80, 64)), usual = Player.during(trip, (80, 64))
     player.palette = :ansi16
     frame = player.frame(keys)
     expect frame.text() == usual.press(keys)

@@ -1,4 +1,3 @@
-import ./app { App }
 import ./mission
 import ./player { Player, key_for }
 
@@ -35,7 +34,7 @@ test "a stranded rover is out of charge at 0, and too low with any more" {
     ),
   )
 
-  var player = Player.new(App.at_site(4217))
+  var player = Player.at_site(4217)
   expect player.press().starts_with("Charge 145")
   screen = player.press(keys)
   expect screen.starts_with(charge) and screen.contains("STRANDED")
@@ -43,7 +42,7 @@ test "a stranded rover is out of charge at 0, and too low with any more" {
 }
 
 test "the longest stranding drops its comma, to leave room for the caption" {
-  var player = Player.new(App.at_site(6))
+  var player = Player.at_site(6)
   line = "The wheels spun and dug in for 100 charge. Slip was 61%: a trap. Charge too low."
   expect player.press("tk".repeat(49) + "k").contains("\n{line}\n{caption}\n")
 }
@@ -76,14 +75,14 @@ test "r and n wait for the end, and then start the same site afresh or the next 
 }
 
 test "the last site is followed by the first" {
-  var player = Player.new(App.at_site(u64.max_value()))
+  var player = Player.at_site(u64.max_value())
   _ = player.press("ayn")
   expect player.app.site_number == 0
 }
 
 test "a real site is won at par by typing its solution" {
   solution = mission.generate(1).solution
-  var player = Player.new(App.at_site(1))
+  var player = Player.at_site(1)
   screen = player.press(solution.steps.map(step => key_for(step)).join(""))
   expect screen.contains("MISSION COMPLETE")
   expect screen.contains("Charge used        107") and screen.contains("Par, by route •    107")

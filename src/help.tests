@@ -1,6 +1,5 @@
-import ./app { App }
 import ./fixtures { at, under_way }
-import ./player { Key, Player }
+import ./player { Key, Player, escape }
 import ./reader { message }
 
 test "the whole of the help fits, and no key drives while it's open" {
@@ -9,12 +8,12 @@ test "the whole of the help fits, and no key drives while it's open" {
   screen = player.press("?lb")
   expect screen.contains("How to play") and screen.contains("Press ? or Esc to go back.")
   expect player.app.trip.rover.charge == 100
-  player.session.send_event(:key(each(tui.Key.escape, :char('?')), :plain))
+  _ = player.press(each(escape, "?"))
   expect player.press("l").contains("Drove on")
 }
 
 test "the help gives the keys for planning, and covers no message even at 80 by 23" {
-  var player = Player.new(App.at_site(4217), (80, 23))
+  var player = Player.at_site(4217, (80, 23))
   (before, screen) = (player.press(), player.press("?"))
   expect screen.contains(each("│ p  ", "1, 2 and 3", "s, e,", "g or d", "│ Enter  ", "to go back."))
   expect screen.contains("Daring takes") and screen.contains("and unknown ground to slip 0%.")
@@ -45,14 +44,14 @@ test "a player who reads the help after every key plays the same game as one who
   keys: List<Key>,
   closes_with_escape: Bool,
 ) {
-  start = App.new(7, under_way(seed, move_count))
-  var player = Player.new(start), reader = Player.new(start)
-  close = if closes_with_escape { Key.escape } else { Key.help }
+  trip = under_way(seed, move_count)
+  var player = Player.during(trip), reader = Player.during(trip)
+  close = if closes_with_escape { escape } else { "?" }
   for key in keys.first_items(20) {
     if key is :help { continue }
     _ = reader.frame(key.typed)
     expect reader.press("?").contains("How to play")
-    expect reader.frame(close.typed).runs() == player.frame(key.typed).runs()
+    expect reader.frame(close).runs() == player.frame(key.typed).runs()
     expect reader.app == player.app
   }
 }

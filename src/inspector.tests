@@ -1,4 +1,3 @@
-import ./app { App }
 import ./expedition { Expedition }
 import ./fixtures { at, site_of }
 import ./player { Player }
@@ -45,7 +44,7 @@ test "the most samples that a look can have all fit on the screen" {
   }
 
   site.terrain.looks[0][9] = Look { color: :rust, ripple: :grainy, slope: :tilted }
-  var player = Player.new(App.new(7, Expedition.new(site, 100)))
+  var player = Player.during(Expedition.new(site, 100))
   screen = player.press("llllllllil")
   expect screen.contains("(A)(B)(C)(D)(E)(F)(G)(H)") and screen.contains("(G) 13% rippled tilted")
   expect screen.contains("(H) 16% rippled steep")

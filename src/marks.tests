@@ -1,5 +1,4 @@
 // The marks, as a terminal with few colors or none shows them.
-import ./app { App }
 import ./grid
 import ./player { Player }
 import ./reader { legend, map_and_panel, on_terminal, panel }
@@ -12,7 +11,7 @@ fn map_marks(screen: Str) -> Text {
 }
 
 test "with no colors, estimated firm and soft ground have marks of their own" {
-  var player = Player.new(App.at_site(4217))
+  var player = Player.at_site(4217)
   player.palette = :no_color
   screen = on_terminal(player.frame("thtl"), :no_color)
   expect screen.contains("↑ north     2 --.") and screen.contains("↓ south     2 ~~.")
@@ -24,7 +23,7 @@ test "with no colors, estimated firm and soft ground have marks of their own" {
 }
 
 test "with 16 colors, so does an estimated trap, but the true ground has no estimates" {
-  var player = Player.new(App.at_site(6))
+  var player = Player.at_site(6)
   player.palette = :ansi16
   screen = on_terminal(player.frame("tk"), :ansi16)
   expect panel(screen)[1].cut_text("↑ north").1?.contains(" ~~! ") == true

@@ -1,10 +1,9 @@
-import ./player { Player }
+import ./player { Player, keys_for }
 import ./reader { message_lines, top_line }
+import ./rover { Move }
 
 // No site has a larger battery than this.
 type Battery = Int where 2 <= it <= 210
-
-type Keys = h | j | k | l | th | tj | tk | tl | b
 
 // The report and the ending share one row, and the caption has the next.
 fn expect_stranded(screen: Str, charge: Size) {
@@ -16,12 +15,12 @@ fn expect_stranded(screen: Str, charge: Size) {
 
 test "no screen says that the charge is out while some is left" (
   battery: Battery,
-  moves: List<Keys>,
+  moves: List<Move>,
 ) {
   var player = Player.on([".s^T", "T/.s", "sTT/"], battery)
-  until_stranded = List.filled_by(battery, i => [Keys.l, :b][i % 2])
-  for keys in moves.first_items(20) + until_stranded {
-    says_out = player.press(keys.name).lower_ascii().contains("out of charge")
+  until_stranded = List.filled_by(battery, i => [Move.drive(:east), :back_out][i % 2])
+  for move in moves.first_items(20) + until_stranded {
+    says_out = player.press(keys_for(move)).lower_ascii().contains("out of charge")
     expect says_out == (player.app.trip.rover.charge == 0)
     if player.app.debrief is not none { break }
   }
@@ -33,11 +32,11 @@ test "no screen says that the charge is out while some is left" (
 test "a stranding shows whole at 80 by 24, whatever the last move was" {
   lines = [".T", each(".", "^", "s", "T")]
   depth = each(1, 4, 48, 49)
-  last_move = each(Keys.j, :tj, :b)
-  keys = "tl".repeat(depth) + last_move.name
+  last_move = each(Move.drive(:south), :test_wheel(:south), :back_out)
+  keys = "tl".repeat(depth) + keys_for(last_move)
 
   // A rover that can test a wheel can also back out, or it would be stranded already.
-  left = each(0, 1) + if last_move is :tj { 2 * depth } else { 0 }
+  left = each(0, 1) + if last_move is :test_wheel(_) { 2 * depth } else { 0 }
 
   var rehearsal = Player.on(lines, 1000)
   _ = rehearsal.press(keys)

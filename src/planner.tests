@@ -1,5 +1,4 @@
 import random
-import ./app { App }
 import ./expedition { after_move }
 import ./fixtures { at, patchwork, site_of, spelled, under_way, wander }
 import ./player { Player }
@@ -122,7 +121,7 @@ test "the route is the one that a plain search finds, ties and all" (
 // Really backs a copy out, and searches from there on the map as it was. Returns whether that opens
 // a route.
 fn expect_way_out_as_shown(trip: Expedition, risk: Risk, goal: Cell) -> Bool {
-  var player = Player.new(App.new(7, trip))
+  var player = Player.during(trip)
   player.app.aim_at(goal)
   player.app.choose(risk)
   said = message(player.press("p"))

@@ -1,18 +1,15 @@
 // PLAN, through its keys and its screen.
 import random
 import extra/tui { Frame }
-import ./app { App }
 import ./expedition { Expedition, after_move }
 import ./fixtures { at, patchwork, spelled, wander }
 import ./grid { Cell }
-import ./player { Player, key_for }
+import ./player { Player, enter, escape, key_for }
 import ./reader {
   Screen, figures, is_dim, key_line, message, message_lines, on_terminal, panel, without_blank_line,
 }
 import ./survey { Risk }
 
-const escape = "\x1b"
-const enter = "\r"
 const plan_keys = "←↑↓→ 1 2 3 goal  s e g d route  Enter drive  p done  v view  ? help  q quit"
 
 const no_route = "No such route from here."
@@ -21,10 +18,8 @@ fn way_out_for(price: Int) -> Text {
   "{no_route}\nBacking out, for {price} charge, would open one."
 }
 
-fn at_4217() -> Player { Player.new(App.at_site(4217)) }
-
 test "the first PLAN has the goal on the rover, and only gamble and daring cross unknown ground" {
-  var player = at_4217()
+  var player = Player.at_site(4217)
   var screen = player.press("p")
   expect figures(screen) == ["0 0", "0 0", "0 0", "0 0", "- -"]
   expect message(screen) == "0 steps: 0 measured, 0 estimated, 0 unknown."
@@ -43,7 +38,7 @@ test "the first PLAN has the goal on the rover, and only gamble and daring cross
 }
 
 test "a sure route frees its wheels on the way, where the others take a shortcut" {
-  var player = at_4217()
+  var player = Player.at_site(4217)
   var screen = player.press("thtlpklll")
   expect panel(screen)[..6] == [
     "PLAN        STEPS  COST",
@@ -71,7 +66,7 @@ test "a sure route frees its wheels on the way, where the others take a shortcut
 }
 
 test "a gamble leads on toward an outcrop, and a retry forgets the goal" {
-  var player = at_4217(), fresh = at_4217()
+  var player = Player.at_site(4217), fresh = Player.at_site(4217)
   var screen = player.press("thtlp3")
   expect figures(screen) == ["- -", "- -", "12 ~27", "12 ~27", "2 4"]
   expect message(screen)
@@ -92,7 +87,7 @@ test "a gamble leads on toward an outcrop, and a retry forgets the goal" {
 }
 
 test "buried wheels have no route, and the keys that would free them do nothing in PLAN" {
-  var player = at_4217()
+  var player = Player.at_site(4217)
   screen = player.press("llllp1")
   expect screen.starts_with("Charge 125") and screen.contains("Wheels sunk 4")
   expect figures(screen) == ["- -", "- -", "- -", "- -", "- -"]
@@ -105,7 +100,7 @@ test "buried wheels have no route, and the keys that would free them do nothing 
 }
 
 test "Enter stops on an outcrop, and before unknown ground" {
-  var player = at_4217()
+  var player = Player.at_site(4217)
   expect player.press("hkhkhkhhkhkkklllllklllk").starts_with("Charge  94")
   expect figures(player.press("pkkkk"))[2..] == ["4 ~8", "4 ~8", "2 4"]
   expect message(player.press(enter))
@@ -121,7 +116,7 @@ test "Enter stops on an outcrop, and before unknown ground" {
 }
 
 test "Enter wins on the last outcrop, short of the goal" {
-  var player = at_4217()
+  var player = Player.at_site(4217)
   expect player.press("hkhkhkhhkhkkklllllklllkkkhhkkkhhhhhkhh").starts_with("Charge  64")
   expect figures(player.press("phh")) == ["2 4", "2 4", "2 4", "2 4", "1 2"]
 
@@ -135,7 +130,7 @@ test "Enter wins on the last outcrop, short of the goal" {
 const row_titles: List<Text> = ["s sure", "e estimated", "g gamble", "d daring", " Enter   "]
 
 test "Enter is refused whole if the charge can't pay for it all, and a shorter leg can strand" {
-  var player = at_4217()
+  var player = Player.at_site(4217)
   expect player.press("th".repeat(70) + "tl").starts_with("Charge   3")
   trip = player.app.trip
   var frame = player.frame("pll")
@@ -190,7 +185,7 @@ test "a refusal's reason stays until the goal or the choice changes, or PLAN clo
 }
 
 test "PLAN shows whole at 80 by 23 with no colors, and Enter is dropped in a smaller window" {
-  var player = Player.new(App.at_site(4217), (80, 23))
+  var player = Player.at_site(4217, (80, 23))
   frame = player.frame("thtlp3")
   screen = on_terminal(frame, :no_color)
   expect figures(screen) == ["- -", "- -", "12 ~27", "12 ~27", "2 4"]
@@ -244,7 +239,7 @@ test "the key lines show whole" {
 }
 
 test "daring has a route where the estimates rule out every other" {
-  var player = Player.new(App.at_site(30))
+  var player = Player.at_site(30)
   var screen = player.press("jhbkbp2")
   expect figures(screen) == ["- -", "- -", "- -", "18 ~51", "- -"]
   expect screen.contains(">g gamble") and message(screen) == no_route
@@ -273,7 +268,7 @@ test "daring has a route where the estimates rule out every other" {
 }
 
 test "with nothing estimated, daring matches the gamble, and stays chosen until a retry" {
-  var player = at_4217()
+  var player = Player.at_site(4217)
   expect figures(player.press("p1"))[2..4] == ["13 ~30", "13 ~30"]
   expect message(player.press(enter)) == "There's no measured step to drive."
   expect message(player.press("d")) == "13 steps: 0 measured, 0 estimated, 13 unknown."
@@ -285,7 +280,7 @@ test "with nothing estimated, daring matches the gamble, and stays chosen until 
 }
 
 test "measured ground and buried wheels stop a daring route as they do the others" {
-  var player = at_4217(), buried = at_4217()
+  var player = Player.at_site(4217), buried = Player.at_site(4217)
   expect figures(player.press("thtlpdll")) == ["2 6", "2 6", "2 6", "2 6", "2 6"]
   for screen in [player.press("ll"), buried.press("llllpd1")] {
     expect figures(screen) == ["- -", "- -", "- -", "- -", "- -"]
@@ -296,7 +291,7 @@ test "measured ground and buried wheels stop a daring route as they do the other
 }
 
 test "daring's row is dimmed by its own cost, and not the gamble's" {
-  var player = at_4217()
+  var player = Player.at_site(4217)
   expect player.press("th".repeat(66) + "tl").starts_with("Charge  11")
   frame = player.frame("phhhh")
   expect figures(frame.text())[..4] == ["- -", "4 ~13", "4 ~13", "4 ~11"]
@@ -304,7 +299,7 @@ test "daring's row is dimmed by its own cost, and not the gamble's" {
 }
 
 test "Enter drives a daring route's measured start" {
-  var player = Player.new(App.at_site(44))
+  var player = Player.at_site(44)
   expect player.press("jjjjjhjhhhhhjljljjllljllllj").starts_with("Charge  83")
   expect figures(player.press("p2d")) == ["- -", "- -", "- -", "14 ~28", "6 12"]
 
@@ -316,7 +311,7 @@ test "Enter drives a daring route's measured start" {
 }
 
 test "a daring route goes around a trap once that's been measured" {
-  var player = Player.new(App.at_site(38))
+  var player = Player.at_site(38)
   expect player.press("ljlljhkkkb").starts_with("Charge 136")
   expect figures(player.press("p3d"))[..4] == ["- -", "- -", "- -", "12 ~28"]
   expect spelled(player.app.plan(:daring)) == "eeeeeessssse"
@@ -332,7 +327,7 @@ test "a daring route goes around a trap once that's been measured" {
 }
 
 test "outside PLAN, d and Enter do nothing" {
-  var player = at_4217()
+  var player = Player.at_site(4217)
   expect figures(player.press("thtlpll"))[4] == "2 6"
   before = player.frame("p" + each("", "t", "i", "?", "a"))
   for key in ["d", enter] { expect player.frame(key).runs() == before.runs() }
@@ -343,7 +338,7 @@ test "outside PLAN, d and Enter do nothing" {
 }
 
 test "PLAN says when backing out would open a route of the chosen kind" {
-  var player = at_4217()
+  var player = Player.at_site(4217)
   var screen = player.press("lllp1")
   expect figures(screen) == ["- -", "- -", "- -", "- -", "- -"] and not screen.contains("•")
   expect message(screen) == way_out_for(8) and player.press("b") == screen
@@ -363,7 +358,7 @@ test "PLAN says when backing out would open a route of the chosen kind" {
 }
 
 test "backing out on the spot can open a route" {
-  var player = Player.new(App.at_site(30))
+  var player = Player.at_site(30)
   screen = player.press("tk".repeat(4) + "p1")
   expect screen.starts_with("Charge 187") and screen.contains("Wheels sunk 4")
   expect player.app.trip.rover.tracks.is_empty() and message(screen) == way_out_for(10)
@@ -376,13 +371,13 @@ test "backing out is offered even if it would leave nothing for the route" {
 }
 
 test "backing out isn't offered to free wheels that have no tracks" {
-  var player = at_4217()
+  var player = Player.at_site(4217)
   screen = player.press("thtlpdllll")
   expect screen.contains("Wheels free") and message(screen) == no_route
 }
 
 test "backing out onto the goal counts, but what it would measure doesn't" {
-  var player = Player.new(App.at_site(2))
+  var player = Player.at_site(2)
   expect message(player.press("hpls")) == way_out_for(8)
   expect message(player.press("2g")) == no_route
   expect message(player.press("d")) == "15 steps: 0 measured, 2 estimated, 13 unknown."
@@ -422,7 +417,7 @@ test "Enter does as its row says, and as its steps' keys would, all over a map" 
       trip = after_move(trip, move)
     }
 
-    var player = Player.new(App.new(7, trip))
+    var player = Player.during(trip)
     player.app.aim_at(at(rng.below(grid.columns), rng.below(grid.rows)))
     player.app.choose(Risk.all[rng.below(Risk.all.size)])
     if expect_enter_as_shown(edit player) { leg_count += 1 }

@@ -9,15 +9,26 @@ import ./grid { Direction }
 import ./rover { Move }
 import ./view
 
+const usual_size = (80, 24)
+
 pub type Player { pub app: App, pub session: ui.Session, pub palette: ColorSupport = :true_color }
 
-pub fn Player.new(take app: App, size: (Int, Int) = (80, 24)) -> Player {
+pub fn Player.new(take app: App, size: (Int, Int) = usual_size) -> Player {
   Player { app, session: ui.Session.new(size) }
+}
+
+pub fn Player.at_site(number: u64, size: (Int, Int) = usual_size) -> Player {
+  Player.new(App.at_site(number), size)
+}
+
+// Takes over an expedition that a test has made. The screen calls its site 7.
+pub fn Player.during(trip: Expedition, size: (Int, Int) = usual_size) -> Player {
+  Player.new(App.new(7, trip), size)
 }
 
 // The lines are as for `site_of`.
 pub fn Player.on(lines: [Str], battery: Size = 100) -> Player {
-  Player.new(App.new(7, Expedition.new(site_of(lines), battery)))
+  Player.during(Expedition.new(site_of(lines), battery))
 }
 
 pub fn Player.frame(edit self, keys: Str = "") -> Frame {
@@ -29,6 +40,9 @@ pub fn Player.frame(edit self, keys: Str = "") -> Frame {
 
 // Types the keys, and returns the text on the screen.
 pub fn Player.press(edit self, keys: Str = "") -> Text { @frame(keys).text() }
+
+pub const enter = "\r"
+pub const escape = "\x1b"
 
 // Every key that does something, but for those that start again or quit.
 pub table Key | typed: Str | direction: Direction? {
@@ -54,9 +68,9 @@ pub table Key | typed: Str | direction: Direction? {
   one         | "1"        | none
   two         | "2"        | none
   three       | "3"        | none
-  enter       | "\r"       | none
+  enter       | enter      | none
   help        | "?"        | none
-  escape      | "\x1b"     | none
+  escape      | escape     | none
 }
 
 // The keys that lead to each thing that the player can be doing.

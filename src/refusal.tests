@@ -1,10 +1,9 @@
 // What a refused move leaves on the screen, and what the next key does.
-import ./app { App }
 import ./player { Key, Player }
 import ./reader { all_but_the_message, message }
 
 test "a test that's off the map is still a test, and doesn't turn into a drive" {
-  var player = Player.new(App.at_site(4217))
+  var player = Player.at_site(4217)
   var screen = player.press("jtj")
   expect screen.starts_with("Charge 143") and screen.contains("TEST     COST")
   expect message(screen) == "That's the edge of the map.\nTest which way?"
@@ -17,7 +16,7 @@ test "a test that's off the map is still a test, and doesn't turn into a drive" 
 }
 
 test "a refused b doesn't end a test, and the next test has its usual prompt" {
-  var player = Player.new(App.at_site(4217))
+  var player = Player.at_site(4217)
   screen = player.press("tb")
   expect screen.starts_with("Charge 145") and screen.contains("TEST     COST")
   expect message(screen) == "There are no tracks to back out along.\nTest which way?"

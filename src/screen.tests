@@ -1,6 +1,5 @@
 // Reads the whole screen back, a cell at a time, and compares it with what the samples say.
 import random
-import ./app { App }
 import ./expedition { Expedition, after_move }
 import ./fixtures { all_looks, at, patchwork, under_way, wander }
 import ./forecast { Rating, Sample }
@@ -146,7 +145,7 @@ test "the map, the table, the panel and the inspector all say what the samples d
   move_count: u8,
   cell: Cell,
 ) {
-  var player = Player.new(App.new(7, under_way(seed, move_count)))
+  var player = Player.during(under_way(seed, move_count))
   expect_hazard_map(Screen.new(player.frame()), player.app.trip)
   expect_inspection(edit player, cell)
   expect_hazard_map(Screen.new(player.frame("t")), player.app.trip)
@@ -160,7 +159,7 @@ test "they go on saying so after each new sample, until every look is measured" 
     next = after_move(trip, move)
     expect next.outcome() is none
     if next.samples.size > trip.samples.size {
-      var player = Player.new(App.new(7, trip))
+      var player = Player.during(trip)
       screen = Screen.new(player.frame(keys_for(move)))
       expect_hazard_map(screen, next)
       expect_report(screen, trip, next)
@@ -172,7 +171,7 @@ test "they go on saying so after each new sample, until every look is measured" 
 }
 
 test "an ending shows the true footing of every cell and every look" (seed: u32) {
-  var player = Player.new(App.new(7, under_way(seed, 20)))
+  var player = Player.during(under_way(seed, 20))
   screen = Screen.new(player.frame("ay"))
   trip = player.app.trip
   site = trip.revealed_site() else panic("it isn't over")
@@ -197,7 +196,7 @@ test "PLAN dots the chosen route and marks the goal, and leaves the rest of eith
   goal: Cell,
   choice: Risk,
 ) {
-  var player = Player.new(App.new(7, under_way(seed, move_count)))
+  var player = Player.during(under_way(seed, move_count))
   usual = Screen.new(player.frame(each("", "v")))
   player.app.aim_at(goal)
   player.app.choose(choice)

@@ -1,7 +1,6 @@
 // Plays twins side by side. Their soil differs wherever the samples allow, so any difference
 // between their screens has given the ground away.
 import random { Rng }
-import ./app { App }
 import ./expedition { Expedition }
 import ./fixtures { patchwork, wander }
 import ./forecast { Sample }
@@ -46,7 +45,7 @@ type Twins {
 }
 
 fn land(site: Site, ground: Soil) -> Player {
-  Player.new(App.new(7, Expedition.new(Site { ..site, soil: ground }, 400)))
+  Player.during(Expedition.new(Site { ..site, soil: ground }, 400))
 }
 
 fn Twins.new(site: Site, seed: u32) -> Twins {

@@ -1,8 +1,7 @@
 import random
-import ./app { App }
 import ./expedition { after_move }
 import ./fixtures { at, under_way }
-import ./player { Key, Player, keys_for }
+import ./player { Key, Player, escape, keys_for }
 import ./reader { is_dim }
 
 test "each drive shows its price, its ground and what's known of its slip" {
@@ -26,8 +25,7 @@ test "t and a direction tests with one wheel, and stays put" {
 test "a test can be called off for nothing" {
   var player = Player.on([".s"])
   _ = player.press("t")
-  player.session.send_event(:key(each(tui.Key.escape, :char('t')), :plain))
-  expect player.press().contains("Charge 100")
+  expect player.press(each(escape, "t")).contains("Charge 100")
   expect player.press("l").contains("Drove on")
 }
 
@@ -41,29 +39,33 @@ test "spinning digs in and raises the prices, and b backs out" {
   expect player.press().contains("Wheels free") and player.app.trip.rover.cell == at(1, 0)
 }
 
-table Command | keys: Str | row: Str {
-  north       | "k"       | "↑ north"
-  south       | "j"       | "↓ south"
-  west        | "h"       | "← west"
-  east        | "l"       | "→ east"
-  test_south  | "tj"      | "t test"
-  test_east   | "tl"      | "t test"
-  back_out    | "b"       | "b back out"
-}
-
 // Returns the number that follows the label, or none if there's a dash.
 fn number_after(screen: Str, label: Str) -> Int? {
   rest = screen.cut_text(label).1 else panic("{label} isn't on the screen")
   (try rest.words().first()).to_int()
 }
 
-test "the charge on the screen drops by the price on the screen" (commands: List<Command>) {
+// Returns the label of the move's row, in the panel that offers it.
+fn row_of(move: Move) -> Text {
+  match move {
+    :drive(direction) | :test_wheel(direction) => "{arrow(direction)} {direction.name}"
+    :back_out => "b back out"
+  }
+}
+
+// The DRIVE panel has one price for a test in any direction that has no dash.
+fn price_on_drive_panel(screen: Str, move: Move) -> Int? {
+  price = try number_after(screen, row_of(move))
+  if move is :test_wheel(_) { number_after(screen, "t test") } else { price }
+}
+
+test "the charge on the screen drops by the price on the screen" (moves: List<Move>) {
   var player = Player.on([".s/T^", "Ts.sT", "^TT/s"], 400)
-  for command in commands.first_items(12) {
-    before = player.press()
+  for move in moves.first_items(12) {
+    before = player.press(escape)  // This calls off a test that was refused.
     charge = number_after(before, "Charge") else panic("no charge")
-    after = player.press(command.keys)
-    price = number_after(before, command.row) else 0
+    after = player.press(keys_for(move))
+    price = price_on_drive_panel(before, move) else 0
     expect number_after(after, "Charge") == charge - price
   }
 }
@@ -77,15 +79,14 @@ test "the TEST panel states the price of a test, whatever the slope and the dept
   expect player.press("l").starts_with("Charge  96")
 }
 
-// Returns the move that the screen offers for the key, and the label of its row in the panel.
-fn offer(screen: Str, key: Key) -> (Move, Text)? {
+// Returns the move that the screen offers for the key.
+fn offer(screen: Str, key: Key) -> Move? {
   is_driving = screen.contains("←↑↓→ drive") and screen.contains("DRIVE    COST")
   is_testing = screen.contains("←↑↓→ test") and screen.contains("TEST     COST")
   if not is_driving and not is_testing { return none }
-  if key is :b { return (:back_out, "b back out") }
+  if key is :b { return :back_out }
   direction = try key.direction
-  move: Move = if is_testing { :test_wheel(direction) } else { :drive(direction) }
-  (move, "{arrow(direction)} {direction.name}")
+  if is_testing { :test_wheel(direction) } else { :drive(direction) }
 }
 
 // Returns the steps and the cost, or none if there are dashes.
@@ -99,15 +100,15 @@ test "any key makes the move that the screen offers, at the price beside it, or 
   move_count: u8,
   keys: List<Key>,
 ) {
-  var player = Player.new(App.new(7, under_way(seed, move_count)))
+  var player = Player.during(under_way(seed, move_count))
   var screen = player.press()
   for key in keys.first_items(30) {
     if player.app.trip.outcome() is not none or (key is :y and screen.contains("Give up")) { break }
     charge = number_after(screen, "Charge") else panic("no charge")
     var expected = player.app.trip, price = 0
-    if offer(screen, key) is some((move, row)) {
+    if offer(screen, key) is some(move) {
       expected = after_move(expected, move)
-      if number_after(screen, row) is some(stated) and stated <= charge { price = stated }
+      if number_after(screen, row_of(move)) is some(stated) and stated <= charge { price = stated }
     }
 
     is_enter = key is :enter and screen.contains("PLAN        STEPS")
@@ -127,15 +128,15 @@ test "any key makes the move that the screen offers, at the price beside it, or 
 // Generated keys seldom test in each direction from deep in, or spend the last of the charge.
 test "both panels state what each move would take, all the way to a stranding" {
   var rng = random.new(each(0..3))
-  var player = Player.new(App.new(7, Expedition.new(fixtures.patchwork(edit rng), 210)))
+  var player = Player.during(Expedition.new(fixtures.patchwork(edit rng), 210))
   while player.app.debrief is none {
     trip = player.app.trip
     for heading in ["TEST     COST", "DRIVE    COST"] {
       screen = player.press("t")
       expect screen.contains(heading)
       for key in [Key.h, :j, :k, :l, :b] {
-        (move, row) = offer(screen, key) else panic("{key} isn't offered")
-        expect number_after(screen, row) == trip.quote(move)?.price
+        move = offer(screen, key) else panic("{key} isn't offered")
+        expect number_after(screen, row_of(move)) == trip.quote(move)?.price
       }
     }
 
@@ -155,7 +156,7 @@ test "the panel says at what slip sunken wheels will spin" {
 }
 
 test "a move that takes the last of the charge isn't dim" {
-  var player = Player.new(App.at_site(4217))
+  var player = Player.at_site(4217)
   frame = player.frame("hhjlhhlhhhhh")
   expect frame.text().starts_with("Charge  22")
   expect is_dim(frame, "↑ north    23") and is_dim(frame, "← west     23")

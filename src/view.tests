@@ -87,8 +87,8 @@ test "nothing on the screen gives away ground that the rover hasn't touched" (ke
   site = site_of([".././.s", "./^..T", "..sT.."])
   var other = copy site
   other.soil.deposits[Int(Color.tan)].material = each(Material.bedrock, :dust, :scree)
-  var player = Player.new(App.new(7, Expedition.new(site, 400)))
-  var twin = Player.new(App.new(7, Expedition.new(other, 400)))
+  var player = Player.during(Expedition.new(site, 400))
+  var twin = Player.during(Expedition.new(other, 400))
   for key in keys.first_items(16) {
     frame = player.frame(key.name)
     if player.app.trip.samples.any(sample => sample.look.color is :tan) { break }
@@ -119,7 +119,7 @@ test "q quits at once, whatever the player is doing" {
 }
 
 test "a long site number shows whole, and so does the next" {
-  var player = Player.new(App.at_site(1_799_366_400))
+  var player = Player.at_site(1_799_366_400)
   expect player.press().contains(" site 1799366400\n")
   expect player.press("ayn").contains(" site 1799366401\n")
 }

@@ -1,33 +1,32 @@
 // The game in windows of every size.
-import ./app { App }
 import ./fixtures { under_way }
-import ./player { Key, Player, openings }
+import ./player { Key, Player, escape, openings }
 import ./reader { content, map_and_panel, without_blank_line }
 
 const notice = "Enlarge the window to 80 by 23, or press q to quit."
 
 test "at 80 by 23, the first screen loses only its blank line" {
-  var usual = Player.new(App.at_site(4217)), short = Player.new(App.at_site(4217), (80, 23))
+  var usual = Player.at_site(4217), short = Player.at_site(4217, (80, 23))
   (whole, screen) = (usual.press(), short.press())
   expect screen.lines() == without_blank_line(whole.lines())
   expect map_and_panel(screen).join("\n").contains(each("[1]", "[2]", "[3]"))
 }
 
 test "a window that's a column or a row too small says so, and q quits" {
-  var player = Player.new(App.at_site(4217), each((79, 24), (80, 22)))
+  var player = Player.at_site(4217, each((79, 24), (80, 22)))
   expect player.press().trim() == notice and not player.session.has_quit()
   _ = player.press("q")
   expect player.session.has_quit()
 }
 
 test "backing out isn't charged while the window is too small for its price" {
-  var player = Player.new(App.at_site(4217))
+  var player = Player.at_site(4217)
   var screen = player.press("llllj")
   expect screen.starts_with("Charge 115") and screen.contains("Wheels sunk 5")
 
   _ = player.press("t")
   player.session.resize((80, 13))
-  for key in ["b", "l", "\x1b", "a", "y"] { _ = player.press(key) }
+  for key in ["b", "l", escape, "a", "y"] { _ = player.press(key) }
   player.session.resize((80, 24))
   screen = player.press()
   expect screen.starts_with("Charge 115") and screen.contains("Wheels sunk 5")
@@ -39,12 +38,12 @@ test "backing out isn't charged while the window is too small for its price" {
 }
 
 test "a window of any size shows the whole game, or else only as much of the notice as fits" {
-  start = App.new(7, under_way(0, 10))
-  var usual = Player.new(start)
+  trip = under_way(0, 10)
+  var usual = Player.during(trip)
   whole = content(usual.press())
   for columns in 0..=84 {
     for rows in 0..=26 {
-      var player = Player.new(start, (columns, rows))
+      var player = Player.during(trip, (columns, rows))
       screen = player.press()
       if columns >= 80 and rows >= 23 {
         expect content(screen) == whole
@@ -71,9 +70,9 @@ fn wrapped_notice(columns: Int) -> List<Text> {
 }
 
 test "23 rows show all that 24 do, at any point in any game" (seed: u32, keys: List<Key>) {
-  start = App.new(7, under_way(seed, 40))
+  trip = under_way(seed, 40)
   for opening in openings {
-    var usual = Player.new(start), short = Player.new(start, (80, 23))
+    var usual = Player.during(trip), short = Player.during(trip, (80, 23))
     for typed in [opening] + keys.first_items(4).map(key => copy key.typed) {
       whole = usual.frame(typed).runs()
       expect short.frame(typed).runs() == without_blank_line(whole)
@@ -91,10 +90,10 @@ test "no key changes the game while the window is too small, and then play goes 
   rows: TooShort,
   next: Key,
 ) {
-  start = App.new(7, under_way(seed, 10))
+  trip = under_way(seed, 10)
   size: (Int, Int) = each((columns, 24), (80, rows), (columns, rows))
   for opening in openings {
-    var usual = Player.new(start), player = Player.new(start)
+    var usual = Player.during(trip), player = Player.during(trip)
     _ = usual.frame(opening)
     _ = player.frame(opening)
 
