@@ -1,4 +1,5 @@
-// Sites that tests draw by hand or at random, and expeditions that are well under way.
+// Sites that tests draw by hand or at random, expeditions that are well under way, and words that
+// several tests expect.
 import random { Rng }
 import ./expedition { Expedition, after_move }
 import ./grid { Cell, Direction }
@@ -90,4 +91,13 @@ pub fn under_way(seed: u32, move_count: Size) -> Expedition {
 // Returns the initials of the route's directions, such as "een".
 pub fn spelled(found: Plan?) -> Text? {
   (try found).steps.map(step => step.direction.name.first_bytes(1)).join("")
+}
+
+pub const plan_key_line =
+  "←↑↓→ 1 2 3 goal  s e g d route  Enter drive  p done  v view  ? help  q quit"
+
+pub const no_route = "No such route from here."
+
+pub fn way_out_for(price: Int) -> Text {
+  "{no_route}\nBacking out, for {price} charge, would open one."
 }

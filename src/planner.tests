@@ -1,6 +1,6 @@
 import random
 import ./expedition { after_move }
-import ./fixtures { at, patchwork, site_of, spelled, under_way, wander }
+import ./fixtures { at, no_route, patchwork, site_of, spelled, under_way, wander, way_out_for }
 import ./player { Player }
 import ./reader { message }
 import ./rover { Move, Rover }
@@ -134,12 +134,11 @@ fn expect_way_out_as_shown(trip: Expedition, risk: Risk, goal: Cell) -> Bool {
 
   freed = after_move(trip, :back_out).rover
   if plain_best(trip, freed, risk, goal) is none {
-    expect said == "No such route from here."
+    expect said == no_route
     return false
   }
 
-  price = trip.rover.charge - freed.charge
-  expect said == "No such route from here.\nBacking out, for {price} charge, would open one."
+  expect said == way_out_for(trip.rover.charge - freed.charge)
   true
 }
 

@@ -39,6 +39,9 @@ pub fn panel(screen: Str) -> List<Text> {
   })
 }
 
+// These find PLAN's rows, for `is_dim`.
+pub const row_titles: List<Text> = ["s sure", "e estimated", "g gamble", "d daring", " Enter   "]
+
 // Returns the steps and the cost on each row of PLAN.
 pub fn figures(screen: Str) -> List<Text> {
   lines = panel(screen)
