@@ -1,7 +1,7 @@
 // Whether the ground can be read on a terminal that has 16 colors.
 import colors
 import extra/tui { Run, Style }
-import ./fixtures { all_looks, under_way }
+import ./fixtures { all_looks, all_ratings, under_way }
 import ./forecast { Rating }
 import ./player { Player, openings }
 import ./reader { read_back }
@@ -77,8 +77,7 @@ test "with 16 colors, the ground can be read on any screen" (seed: u32, move_cou
 }
 
 test "with 16 colors, every look can be read on every tint, in every kind of tile" {
-  ground = each(Footing.all)
-  rating = each(Rating.unknown, :estimated(ground), :measured(ground))
+  rating = each(all_ratings())
   for look in all_looks() {
     (photo, rated) = (tiles.photo(look, :ansi16), tiles.rated(look, rating, :ansi16))
     kinds: List<Tile> = [
@@ -95,8 +94,7 @@ test "with 16 colors, every look can be read on every tint, in every kind of til
 fn shown(run: Run) -> Style { read_back([[run]], :ansi16).runs()[0][0].style }
 
 test "with 16 colors, the five colors of ground all differ, on any tint and in the camera" {
-  ground = each(Footing.all)
-  rating = each(Rating.unknown, :estimated(ground), :measured(ground))
+  rating = each(all_ratings())
   looks = Color.all.map(color => Look { color, ripple: :smooth, slope: :flat })
   expect Set.of(looks.map(look => shown(tiles.rated(look, rating, :ansi16)[0]).color)).size == 5
   expect Set.of(looks.map(look => shown(tiles.photo(look, :ansi16)[0]).background)).size == 5

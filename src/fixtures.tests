@@ -2,10 +2,12 @@
 // several tests expect.
 import random { Rng }
 import ./expedition { Expedition, after_move }
+import ./forecast { Rating }
 import ./grid { Cell, Direction }
 import ./planner { Plan }
 import ./rover { Move }
 import ./site { Site }
+import ./slip { Footing }
 import ./soil { Deposit, Material, Soil }
 import ./terrain { Color, Look, Ripple, Slope, Terrain }
 
@@ -56,6 +58,12 @@ pub fn all_looks() -> List<Look> {
   }
 
   looks
+}
+
+pub fn all_ratings() -> List<Rating> {
+  var ratings: List<Rating> = [:unknown]
+  for ground in Footing.all { ratings.extend([:estimated(ground), :measured(ground)]) }
+  ratings
 }
 
 // Every cell has a look of its own choosing, so that a short drive takes many samples.

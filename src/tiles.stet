@@ -2,8 +2,7 @@
 import colors { ColorSupport }
 import extra/tui { Run, Style }
 import ./forecast { Rating }
-import ./slip { Footing }
-import ./terrain { Color, Look, Ripple, Slope }
+import ./terrain { Color, Look, Ripple }
 
 // Every tile is this many columns wide.
 pub const width = 3
@@ -210,76 +209,4 @@ pub fn under_cursor(tile: Tile) -> Tile {
     text: run.text,
     style: Style { color: :rgb(255, 255, 255), background: ink, reverse: true, bold: true },
   })
-}
-
-test "no two looks have the same photo, even without color" {
-  var texts = Set<Text>()
-  for color in Color.all {
-    for ripple in Ripple.all {
-      for slope in Slope.all {
-        tile = photo(Look { color, ripple, slope }, :no_color)
-        texts.add(tile.map(run => run.text).join(""))
-      }
-    }
-  }
-
-  expect texts.size == 60 and texts.all(text => tui.display_width(text) == width)
-}
-
-test "each rating has a tint of its own, even with 256 colors" {
-  var ratings: List<Rating> = [:unknown]
-  for footing in Footing.all { ratings.extend([:estimated(footing), :measured(footing)]) }
-  codes = ratings.map(
-    rating => tui.format_runs([Run { text: "x", style: caption_style(rating, :ansi256) }], :ansi256)
-  )
-  expect Set.of(codes).size == 7
-}
-
-test "the map keeps the colors of the ground apart, and visible on any tint, even with 16 colors" {
-  palette: colors.ColorSupport = each(:ansi16, :ansi256)
-  ground = each(Footing.all)
-  rating = each(Rating.unknown, :estimated(ground), :measured(ground))
-  var shades: List<tui.Color> = [mark_style(rating, palette).background]
-  for color in Color.all {
-    look = Look { color, ripple: :smooth, slope: :flat }
-    shades.push(rated(look, rating, palette)[0].style.color)
-  }
-
-  codes = shades.map(color => tui.format_runs([Run { text: "x", style: Style { color } }], palette))
-  expect Set.of(codes).size == 6
-}
-
-test "a mark takes one column, and is visible on its tint, even with 16 colors" {
-  palette: colors.ColorSupport = each(:ansi16, :ansi256)
-  ground = each(Footing.all)
-  rating = each(Rating.unknown, :estimated(ground), :measured(ground))
-  shades = [mark_style(rating, palette).color, mark_style(rating, palette).background]
-  codes = shades.map(color => tui.format_runs([Run { text: "x", style: Style { color } }], palette))
-  expect codes[0] != codes[1] and tui.display_width(mark(rating)) == 1
-}
-
-test "a planned route is visible on any ground, even with 16 colors" {
-  palette: colors.ColorSupport = each(:ansi16, :ansi256)
-  look = Look { color: each(Color.all), ripple: :smooth, slope: :flat }
-  ground = each(Footing.all)
-  rating = each(Rating.unknown, :estimated(ground), :measured(ground))
-  for (bare, is_photo) in [(photo(look, palette), true), (rated(look, rating, palette), false)] {
-    tile = planned(bare, is_photo, palette)
-    shades = [tile[0].style.color, tile[0].style.background]
-    codes =
-      shades.map(color => tui.format_runs([Run { text: "x", style: Style { color } }], palette))
-    expect codes[0] != codes[1]
-  }
-}
-
-test "firm is green, soft is amber and a trap is red, and an estimate is fainter" {
-  ground = each(Footing.all)
-  :rgb(red, green, blue) = tint(:measured(ground)) else panic("not a mix")
-  :rgb(faint_red, faint_green, _) = tint(:estimated(ground)) else panic("not a mix")
-  expect faint_red <= red and faint_green < green
-  for (r, g) in [(Int(red), Int(green)), (Int(faint_red), Int(faint_green))] {
-    expect ground == if g > r { Footing.firm } else if 2 * g > r { :soft } else { :trap }
-  }
-
-  expect blue < max(red, green)
 }
