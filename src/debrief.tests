@@ -1,5 +1,6 @@
 import ./mission
 import ./player { Player, key_for }
+import ./reader { Screen, message }
 
 test "reaching all three outcrops wins, and reveals the ground" {
   var player = Player.on([".123", "sT"])
@@ -63,6 +64,21 @@ test "afterward, v also shows the map as the rover knew it, and i compares it wi
   expect player.press("v").contains("o■o::t~~t")
   screen = player.press("vill")
   expect screen.contains("Estimated ~32% soft") and screen.contains("In truth 60% trap")
+}
+
+test "each map of an ending has its caption, and only the true one has par's dots" {
+  var player = Player.at_site(4217)
+  views: List<(Str, Str, Int)> = [
+    ("ay", caption, 36),
+    ("v", "This is the ground as the rover knew it.", 0),
+    ("v", "This is the ground as the camera saw it.", 0),
+    ("v", caption, 36),
+  ]
+  for (keys, line, dot_count) in views {
+    screen = Screen.new(player.frame(keys))
+    expect message(screen.text) == "The expedition was called off.\n{line}"
+    expect screen.dots().size == dot_count
+  }
 }
 
 test "r and n wait for the end, and then start the same site afresh or the next one" {

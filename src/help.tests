@@ -1,6 +1,8 @@
+import colors { ColorSupport }
 import ./fixtures { at, under_way }
+import ./grid
 import ./player { Key, Player, escape }
-import ./reader { message }
+import ./reader { Screen, message, read_back }
 
 test "the whole of the help fits, and no key drives while it's open" {
   var player = Player.on(["."])
@@ -18,6 +20,17 @@ test "the help gives the keys for planning, and covers no message even at 80 by 
   expect screen.contains(each("│ p  ", "1, 2 and 3", "s, e,", "g or d", "│ Enter  ", "to go back."))
   expect screen.contains("Daring takes") and screen.contains("and unknown ground to slip 0%.")
   expect message(screen) == message(before)
+}
+
+test "a tall window dims the map above the help, but not with 16 colors" {
+  (support, is_dim): (ColorSupport, Bool) = each((:true_color, true), (:ansi16, false))
+  var player = Player.at_site(4217, (80, 64))
+  player.palette = support
+  screen = Screen.new(read_back(player.frame("?").runs(), support))
+  expect screen.text.contains("How to play")
+  for cell in grid.all_cells() {
+    expect screen.tile(cell).all(glyph => glyph.style.dim == is_dim)
+  }
 }
 
 test "q quits from the help too" {

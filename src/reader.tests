@@ -91,17 +91,25 @@ fn Screen.tile_at(self, column: Size, row: Size) -> [Glyph] {
   @rows[map_top(@rows.size) + row][column..column + 3]
 }
 
+// Returns the map's dots, whether they're a route's or par's.
+pub fn Screen.dots(self) -> List<Glyph> {
+  grid.all_cells().flat_map(cell => @tile(cell).filter(glyph => glyph.char == '•'))
+}
+
 // Returns the look's mark in the KNOWN or TRUTH table.
 pub fn Screen.table_entry(self, look: Look) -> Glyph {
   heading = @rows.find_where(row => text_of(row).contains("-/▲ :/▲")) else panic("no table")
   @rows[heading + 1 + Int(look.color)][table_column + 4 * Int(look.ripple) + Int(look.slope)]
 }
 
-pub fn is_dim(frame: Frame, row: Str) -> Bool {
+// Returns the style of the first place where the text is shown.
+pub fn style_of(frame: Frame, text: Str) -> Style {
   runs = frame.runs().flat_map(line => line)
-  found = runs.first_where(run => run.text.contains(row)) else panic("{row} isn't on the screen")
-  found.style.dim
+  found = runs.first_where(run => run.text.contains(text)) else panic("{text} isn't on the screen")
+  found.style
 }
+
+pub fn is_dim(frame: Frame, text: Str) -> Bool { style_of(frame, text).dim }
 
 // Returns the rows as a terminal with this palette shows them.
 pub fn read_back(rows: [List<Run>], palette: ColorSupport) -> Frame {

@@ -1,5 +1,5 @@
 // What a refused move leaves on the screen, and what the next key does.
-import ./player { Key, Player }
+import ./player { Key, Player, enter }
 import ./reader { all_but_the_message, message }
 
 test "a test that's off the map is still a test, and doesn't turn into a drive" {
@@ -22,6 +22,28 @@ test "a refused b doesn't end a test, and the next test has its usual prompt" {
   expect message(screen) == "There are no tracks to back out along.\nTest which way?"
   expect player.press("t").contains("DRIVE    COST")
   expect message(player.press("t")).starts_with("Test which way? One wheel measures the ground")
+}
+
+test "a move's refusal outlasts PLAN and a test, and Enter's ends with PLAN" {
+  no_tracks = "There are no tracks to back out along."
+  script: List<(Text, Text)> = [
+    ("b", no_tracks),
+    ("p1" + enter, "There's no measured step to drive."),
+    ("p", no_tracks),
+    (
+      "t",
+      "Test which way? One wheel measures the ground, though a trap will pull it in a\nlittle.",
+    ),
+    ("b", "{no_tracks}\nTest which way?"),
+    ("t", no_tracks),
+    ("p", "13 steps: 0 measured, 0 estimated, 13 unknown."),
+  ]
+
+  var player = Player.at_site(4217)
+  for (keys, expected) in script {
+    screen = player.press(keys)
+    expect message(screen) == expected and screen.starts_with("Charge 145")
+  }
 }
 
 // In the lander's corner, these are refused whenever the panel has a dash for them.

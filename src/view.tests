@@ -2,7 +2,7 @@ import ./app { App }
 import ./expedition { Expedition }
 import ./fixtures { at, site_of }
 import ./player { Player }
-import ./reader { top_line }
+import ./reader { style_of, top_line }
 import ./soil { Material }
 import ./terrain { Color }
 import ./tiles
@@ -132,4 +132,20 @@ test "the top line shows the charge, the outcrops and the site, for a number of 
   expect top.starts_with("Charge 210 ") and top.contains("Outcrops [1][2][3]")
   expect top.ends_with(" site {number}")
   if digits <= 8 { expect top.contains("TRUST THE WHEELS") }
+}
+
+test "the charge's bar turns yellow at half full, and red at a quarter" {
+  var player = Player.at_site(4217)
+  stages: List<(Size, Int, Size, tui.Color)> = [
+    (36, 73, 9, :green),
+    (1, 71, 8, :yellow),
+    (17, 37, 5, :yellow),
+    (1, 35, 4, :red),
+  ]
+  for (test_count, charge, filled, color) in stages {
+    frame = player.frame("th".repeat(test_count))
+    expect frame.text()
+      .starts_with("Charge  {charge} {"█".repeat(filled)}{"░".repeat(16 - filled)} ")
+    expect style_of(frame, "█").color == color
+  }
 }
