@@ -5,8 +5,8 @@ import ./forecast { Forecast }
 import ./grid { Cell, Direction }
 import ./leg { Leg, measured_start, measured_steps_come_true, stance_before, stance_of }
 import ./mission
-import ./planner { Plan }
-import ./route { Route }
+import ./par { Par }
+import ./planner { Route }
 import ./rover { Move, Refusal, Report }
 import ./rules
 import ./site { Site }
@@ -27,7 +27,7 @@ pub type Layer = hazards | camera | truth
 pub type Mode = driving | testing | inspecting(Cell) | planning | giving_up | reading_help(Mode)
 
 // What the player may know once the expedition is over.
-pub data Debrief { outcome: Outcome, site: Site, par: Route? }
+pub data Debrief { outcome: Outcome, site: Site, par: Par? }
 
 pub type App {
   pub readonly site_number: u64,
@@ -71,7 +71,7 @@ spec fn App.is_at_start(self) -> Bool {
 
 pub fn App.at_site(site_number: u64) -> App {
   claim result.site_number == site_number and result.trip.rover.charge == result.trip.battery
-  claim mission.is_battery_for(result.trip.battery, mission.generate(site_number).solution.price)
+  claim mission.is_battery_for(result.trip.battery, mission.generate(site_number).par.price)
   claim result.is_at_start()
 
   start = mission.generate(site_number)
@@ -96,7 +96,7 @@ pub fn App.inspect(edit self) { @mode = :inspecting(@trip.rover.cell) }
 // Until a try's first PLAN, the goal goes along with the rover.
 pub fn App.goal(self) -> Cell { @last_goal else @trip.rover.cell }
 
-pub fn App.plan(self, risk: Risk) -> Plan? { planner.best(@trip, risk, @goal()) }
+pub fn App.route(self, risk: Risk) -> Route? { planner.best(@trip, risk, @goal()) }
 
 pub fn App.way_out(self) -> Int? { planner.way_out(@trip, @choice, @goal()) }
 
@@ -105,7 +105,7 @@ pub fn App.leg(self) -> Leg? {
   claim (result is none) == (steps.size == 0 or steps[0].onto.certainty is not :measured)
   claim if result is some(found) { found.is_start_of(@trip, steps) and found.is_safe(@trip) }
 
-  chosen = try @plan(@choice)
+  chosen = try @route(@choice)
   found = try measured_start(@trip, chosen)
   proof measured_steps_come_true(@trip, Survey.new(@trip), @choice, @goal(), chosen.steps, found)
   found
@@ -154,7 +154,7 @@ pub fn App.retry(edit self) {
 // The last site is followed by the first.
 pub fn App.next_site(edit self) {
   claim @trip.rover.charge == @trip.battery
-  claim mission.is_battery_for(@trip.battery, mission.generate(@site_number).solution.price)
+  claim mission.is_battery_for(@trip.battery, mission.generate(@site_number).par.price)
   claim @is_at_start()
 
   self = App.at_site(@site_number.checked_add(1) else 0)
@@ -200,7 +200,7 @@ pub fn App.back_out(edit self) {
 spec fn refusal_of_leg(trip: Expedition, shown: Leg?) -> Refusal? {
   if trip.outcome() is not none { return :expedition_over }
   found = shown else return :no_measured_step
-  if found.plan.steps.sum(step => step.price) > trip.rover.charge {
+  if found.route.steps.sum(step => step.price) > trip.rover.charge {
     :too_little_charge
   } else {
     none
@@ -220,7 +220,7 @@ pub fn App.drive_leg(edit self) {
   }
 
   claim if reason is none and shown is some(driven) {
-    @trip == after_steps(before.trip, driven.plan.steps)
+    @trip == after_steps(before.trip, driven.route.steps)
   }
 
   driven = @payable_leg() catch refusal {
@@ -240,7 +240,7 @@ spec fn after_steps(trip: Expedition, steps: [Step]) -> Expedition {
 
 // Whether the rover has paid the leg's price, and arrived with no spin, as its report will say.
 spec fn App.has_driven(self, before: Expedition, driven: Leg) -> Bool {
-  steps = driven.plan.steps
+  steps = driven.route.steps
   @trip.rover.charge == before.rover.charge - steps.sum(step => step.price)
     and @trip.rover.tracks.size == before.rover.tracks.size + steps.size
     and stance_of(@trip) == stance_before(stance_of(before), steps, steps.size)
@@ -252,10 +252,10 @@ spec fn App.has_driven(self, before: Expedition, driven: Leg) -> Bool {
 fn App.drive(edit self, driven: Leg) {
   proved require driven.is_safe(@trip), refusal_of_leg(@trip, driven) is none
   claim @has_driven(old @trip, driven)
-  claim @trip == after_steps(old @trip, driven.plan.steps)
+  claim @trip == after_steps(old @trip, driven.route.steps)
 
   spec before = @trip
-  steps = driven.plan.steps
+  steps = driven.route.steps
   for at, step in steps {
     // So far, it's as if each step had been keyed.
     invariant @trip == after_steps(before, steps[..at])
@@ -279,7 +279,7 @@ fn App.drive(edit self, driven: Leg) {
 fn App.payable_leg(self) -> Leg {
   if @trip.outcome() is not none { fail Refusal.expedition_over }
   found = @leg() else fail Refusal.no_measured_step
-  if found.plan.price() > @trip.rover.charge { fail Refusal.too_little_charge }
+  if found.route.price() > @trip.rover.charge { fail Refusal.too_little_charge }
   found
 }
 
@@ -323,6 +323,6 @@ fn App.attempt(edit self, move: Move) {
 fn App.debrief_if_over(edit self) {
   outcome = @trip.outcome() else return
   site = @trip.revealed_site() else return
-  @debrief = Debrief { outcome, site, par: route.cheapest(site) }
+  @debrief = Debrief { outcome, site, par: par.find(site) }
   @layer = :truth
 }

@@ -1,4 +1,4 @@
-// Simple players try many missions, to check that the game rewards what it's about. They see only
+// Simple bots try many missions, to check that the game rewards what it's about. They see only
 // what a person would.
 import graph { Network }
 import ./expedition { Expedition }
@@ -8,35 +8,39 @@ import ./rover { Move }
 import ./slip { Slip }
 import ./wheels
 
-table Player | reads_map: Bool | tests_unknown: Bool {
-  reckless   | false           | false
-  gambler    | true            | false
-  careful    | true            | true
+table Bot  | reads_map: Bool | tests_unknown: Bool {
+  reckless | false           | false
+  gambler  | true            | false
+  careful  | true            | true
 }
 
-// No player plans to sink deeper than 3.
+// No bot plans to sink deeper than 3.
 const depths = 4
 
 fn node(cell: Cell, depth: Size) -> Int { (cell.row * columns + cell.column) * depths + depth }
 
-// The slip that a player plans on, and how much of a detour she'd make to avoid finding out.
-data Plan { slip: Slip = 0, reluctance: Size = 0 }
+// The slip that a bot plans on, and how much of a detour it would make to avoid finding out.
+data Outlook { slip: Slip = 0, reluctance: Size = 0 }
 
-// A reckless player remembers the cells that she has touched, but learns nothing about others.
-fn plan_for(player: Player, trip: Expedition, touched: Map<Cell, Slip>, cell: Cell) -> Plan {
-  if not player.reads_map { return Plan { slip: touched.get(cell) else 0 } }
-  known = trip.forecast(cell) else return Plan { reluctance: 1 }
-  if known.is_measured { Plan { slip: known.slip } } else { Plan { reluctance: known.slip / 15 } }
+// A reckless bot remembers the cells that it has touched, but learns nothing about others.
+fn outlook_for(bot: Bot, trip: Expedition, touched: Map<Cell, Slip>, cell: Cell) -> Outlook {
+  if not bot.reads_map { return Outlook { slip: touched.get(cell) else 0 } }
+  known = trip.forecast(cell) else return Outlook { reluctance: 1 }
+  if known.is_measured {
+    Outlook { slip: known.slip }
+  } else {
+    Outlook { reluctance: known.slip / 15 }
+  }
 }
 
 // Returns the first step toward the outcrop that seems cheapest to reach.
-fn heading(player: Player, trip: Expedition, touched: Map<Cell, Slip>) -> Direction? {
+fn heading(bot: Bot, trip: Expedition, touched: Map<Cell, Slip>) -> Direction? {
   if trip.rover.depth >= depths { return none }
   var edges = List<(Int, Int)>(), prices = List<u32>(), directions = List<Direction>()
   for from in grid.all_cells() {
     for direction in Direction.all {
       to = from.toward(direction) else continue
-      Plan { slip, reluctance } = plan_for(player, trip, touched, to)
+      Outlook { slip, reluctance } = outlook_for(bot, trip, touched, to)
       for depth in 0..depths {
         if wheels.spins(depth, slip) { continue }
         edges.push((node(from, depth), node(to, wheels.depth_after_drive(depth, slip))))
@@ -57,18 +61,18 @@ fn heading(player: Player, trip: Expedition, touched: Map<Cell, Slip>) -> Direct
   directions[nearest.edges[0]]
 }
 
-fn choose(player: Player, trip: Expedition, touched: Map<Cell, Slip>) -> Move {
-  direction = heading(player, trip, touched) else return :back_out
+fn choose(bot: Bot, trip: Expedition, touched: Map<Cell, Slip>) -> Move {
+  direction = heading(bot, trip, touched) else return :back_out
   ahead = trip.rover.cell.toward(direction) else panic("the way leads off the map")
-  if player.tests_unknown and trip.forecast(ahead) is none { return :test_wheel(direction) }
+  if bot.tests_unknown and trip.forecast(ahead) is none { return :test_wheel(direction) }
   if trip.rover.tracks.last() == ahead { :back_out } else { :drive(direction) }
 }
 
 // Returns the charge that's left after a win, or none after a loss.
-fn play(player: Player, start: Mission) -> Size? {
+fn play(bot: Bot, start: Mission) -> Size? {
   var trip = Expedition.new(start.site, start.battery), touched = Map<Cell, Slip>()
   while trip.outcome() is none {
-    report = trip.attempt(choose(player, trip, touched)) catch _ { return none }
+    report = trip.attempt(choose(bot, trip, touched)) catch _ { return none }
     touched[report.cell] = report.slip
   }
 

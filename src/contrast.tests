@@ -83,9 +83,9 @@ test "with 16 colors, every look can be read on every tint, in every kind of til
     kinds: List<Tile> = [
       photo,
       rated,
-      tiles.planned(photo, true, :ansi16),
-      tiles.planned(rated, false, :ansi16),
-      tiles.on_route(look, rating, :ansi16, false),
+      tiles.on_route(photo, true, :ansi16),
+      tiles.on_route(rated, false, :ansi16),
+      tiles.on_par(look, rating, :ansi16, false),
     ]
     expect_readable(read_back(kinds + kinds.map(tiles.under_cursor), :ansi16).runs())
   }

@@ -19,7 +19,7 @@ pub fn draw(trip: Expedition, review: Debrief, palette: ColorSupport) {
   (title, color) = headline(review.outcome)
   ui.label(" {title}", style: Style { color, bold: true, reverse: true })
   figure("Charge used", trip.battery - trip.rover.charge)
-  if review.par is some(par) { figure("Par, by route {tiles.route_mark}", par.price) }
+  if review.par is some(par) { figure("Par, by route {tiles.dot}", par.price) }
   ui.label("")
 
   soil = review.site.soil

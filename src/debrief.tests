@@ -48,7 +48,7 @@ test "the longest stranding drops its comma, to leave room for the caption" {
   expect player.press("tk".repeat(49) + "k").contains("\n{line}\n{caption}\n")
 }
 
-test "giving up asks first, and then shows the route that sets par" {
+test "giving up asks first, and then shows par's dots" {
   var player = Player.on(["...1", "TTT2", "TTT3"])
   expect player.press("a").contains("Give up")
   expect not player.press("ln").contains("Give up") and player.app.trip.rover.charge == 100
@@ -96,10 +96,10 @@ test "the last site is followed by the first" {
   expect player.app.site_number == 0
 }
 
-test "a real site is won at par by typing its solution" {
-  solution = mission.generate(1).solution
+test "a real site is won at par by typing par's steps" {
+  par = mission.generate(1).par
   var player = Player.at_site(1)
-  screen = player.press(solution.steps.map(step => key_for(step)).join(""))
+  screen = player.press(par.steps.map(step => key_for(step)).join(""))
   expect screen.contains("MISSION COMPLETE")
   expect screen.contains("Charge used        107") and screen.contains("Par, by route •    107")
 }

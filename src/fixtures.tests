@@ -4,7 +4,7 @@ import random { Rng }
 import ./expedition { Expedition, after_move }
 import ./forecast { Rating }
 import ./grid { Cell, Direction }
-import ./planner { Plan }
+import ./planner { Route }
 import ./rover { Move }
 import ./site { Site }
 import ./slip { Footing }
@@ -97,7 +97,7 @@ pub fn under_way(seed: u32, move_count: Size) -> Expedition {
 }
 
 // Returns the initials of the route's directions, such as "een".
-pub fn spelled(found: Plan?) -> Text? {
+pub fn spelled(found: Route?) -> Text? {
   (try found).steps.map(step => step.direction.name.first_bytes(1)).join("")
 }
 

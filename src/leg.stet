@@ -1,7 +1,7 @@
 // The measured start of a route, which Enter drives.
 import ./expedition { Expedition }
 import ./grid { Cell }
-import ./planner { Plan }
+import ./planner { Route }
 import ./rules
 import ./site { Site, outcrop_count }
 import ./survey { Risk, Stance, Step, Survey }
@@ -9,36 +9,36 @@ import ./survey { Risk, Stance, Step, Survey }
 // Why a leg goes no further.
 pub type Stop = outcrop | goal | unmeasured(Step)
 
-pub data Leg { plan: Plan, stop: Stop }
+pub data Leg { route: Route, stop: Stop }
 
 pub spec fn is_unreached(trip: Expedition, cell: Cell) -> Bool {
   any i in 0..outcrop_count { trip.outcrops()[i] == cell and not trip.reached[i] }
 }
 
-// Whether the leg starts the route, and stops where it first has a reason to.
-pub spec fn Leg.is_start_of(self, trip: Expedition, route: [Step]) -> Bool {
-  size = @plan.steps.size
-  0 < size <= route.size
-    and @plan.steps == route[..size]
-    and (every i in 0..size { route[i].onto.certainty is :measured })
+// Whether the leg starts the whole route, and stops where it first has a reason to.
+pub spec fn Leg.is_start_of(self, trip: Expedition, whole: [Step]) -> Bool {
+  size = @route.steps.size
+  0 < size <= whole.size
+    and @route.steps == whole[..size]
+    and (every i in 0..size { whole[i].onto.certainty is :measured })
     and (every i in 0..size {
-      is_unreached(trip, route[i].to.cell) == (i == size - 1 and @stop is :outcrop)
+      is_unreached(trip, whole[i].to.cell) == (i == size - 1 and @stop is :outcrop)
     })
     and match @stop {
       :outcrop => true
-      :goal => size == route.size
-      :unmeasured(next) => route.get(size) == some(next) and next.onto.certainty is not :measured
+      :goal => size == whole.size
+      :unmeasured(next) => whole.get(size) == some(next) and next.onto.certainty is not :measured
     }
 }
 
 // Returns none if the route has no first step, or that isn't measured.
-pub fn measured_start(trip: Expedition, route: Plan) -> Leg? {
+pub fn measured_start(trip: Expedition, route: Route) -> Leg? {
   claim (result is not none)
     == (route.steps.size > 0 and route.steps[0].onto.certainty is :measured)
   claim if result is some(found) { found.is_start_of(trip, route.steps) }
 
   (size, stop) = first_stop(trip, route.steps)
-  if size == 0 { none } else { Leg { plan: Plan { steps: route.steps[..size] }, stop } }
+  if size == 0 { none } else { Leg { route: Route { steps: route.steps[..size] }, stop } }
 }
 
 // Returns how many steps come before the stop, and its reason.
@@ -96,7 +96,7 @@ pub spec fn stance_of(trip: Expedition) -> Stance {
 
 // Whether the real ground lets the rover drive the whole leg as planned, and can't end it early.
 pub spec fn Leg.is_safe(self, trip: Expedition) -> Bool {
-  steps = @plan.steps
+  steps = @route.steps
   steps.size > 0 and every i in 0..steps.size {
     comes_true(trip.hidden_site(), stance_before(stance_of(trip), steps, i), steps[i])
       and is_unreached(trip, steps[i].to.cell) == (i == steps.size - 1 and @stop is :outcrop)
@@ -116,11 +116,11 @@ pub proof fn measured_steps_come_true(
 
   claim found.is_safe(trip)
 
-  prove every i in 0..found.plan.steps.size {
+  prove every i in 0..found.route.steps.size {
     comes_true(
       trip.hidden_site(),
-      stance_before(stance_of(trip), found.plan.steps, i),
-      found.plan.steps[i],
+      stance_before(stance_of(trip), found.route.steps, i),
+      found.route.steps[i],
     )
   } by {
     each_is_a_step(map, risk, stance_of(trip), goal, route, i)

@@ -3,7 +3,7 @@ import ./app { App }
 import ./expedition { Outcome }
 import ./forecast { Forecast }
 import ./leg { Leg, Stop }
-import ./planner { Plan }
+import ./planner { Route }
 import ./rover { Refusal, Report }
 import ./slip { Footing, Slip, footing }
 import ./survey { Certainty, Step }
@@ -39,9 +39,9 @@ pub fn latest(app: App) -> Text {
 fn of_plan(app: App) -> Text {
   if app.leg_refusal is some(refusal) { return of_refusal(refusal) }
 
-  plan = app.plan(app.choice) else return of_no_route(app.way_out())
-  counts = Certainty.all.map(certainty => "{plan.count(certainty)} {certainty}")
-  summary = "{step_count(plan)}: {counts.join(", ")}."
+  route = app.route(app.choice) else return of_no_route(app.way_out())
+  counts = Certainty.all.map(certainty => "{route.count(certainty)} {certainty}")
+  summary = "{step_count(route)}: {counts.join(", ")}."
   depth = last_step(app.leg() else return summary).to.depth
   "{summary}\nEnter stops with the wheels {if depth == 0 { "free" } else { "sunk {depth}" }}."
 }
@@ -53,7 +53,7 @@ fn of_no_route(way_out: Int?) -> Text {
 }
 
 fn of_leg(driven: Leg) -> Text {
-  of_action("Drove {step_count(driven.plan)}", driven.plan.price(), last_step(driven).onto.slip)
+  of_action("Drove {step_count(driven.route)}", driven.route.price(), last_step(driven).onto.slip)
 }
 
 fn of_stop(stop: Stop) -> Text {
@@ -64,9 +64,9 @@ fn of_stop(stop: Stop) -> Text {
   }
 }
 
-fn last_step(driven: Leg) -> Step { driven.plan.steps.last() else panic("a leg has a step") }
+fn last_step(driven: Leg) -> Step { driven.route.steps.last() else panic("a leg has a step") }
 
-fn step_count(plan: Plan) -> Text { plan.steps.size.with_noun("step", "steps") }
+fn step_count(route: Route) -> Text { route.steps.size.with_noun("step", "steps") }
 
 fn last_words(app: App, outcome: Outcome) -> Text {
   last_move = match app.news {

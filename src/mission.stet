@@ -2,25 +2,24 @@
 import random { Rng }
 import ./expedition { Expedition }
 import ./grid { Cell, Direction }
-import ./route
+import ./par { Par }
 import ./site { Site, outcrop_count }
 import ./slip { footing }
 import ./soil { Soil }
 import ./terrain { Terrain }
 
-// `solution` is a way to win.
-pub data Mission { site: Site, battery: Size, solution: route.Route }
+pub data Mission { site: Site, battery: Size, par: Par }
 
 // The lander and the outcrops are at least this many steps from one another.
 const spacing = 11
 
-// Where even the best way costs more than this, it's a maze, and learning the ground rarely pays.
-const max_route_price = 125
+// Where even par costs more than this, it's a maze, and learning the ground rarely pays.
+const max_par_price = 125
 
 // Whether this is the smallest multiple of 5 that's at least one and a half times par plus 20. Both
 // sides are doubled, to keep the half unit of an odd par.
-pub spec fn is_battery_for(battery: Int, par: Int) -> Bool {
-  battery % 5 == 0 and 2 * (battery - 5) < 3 * par + 40 <= 2 * battery
+pub spec fn is_battery_for(battery: Int, par_price: Int) -> Bool {
+  battery % 5 == 0 and 2 * (battery - 5) < 3 * par_price + 40 <= 2 * battery
 }
 
 // Whether the lander and the outcrops are on firm ground, and at least 11 steps from one another.
@@ -34,28 +33,28 @@ spec fn is_well_placed(site: Site) -> Bool {
 
 // The same number always gives the same mission.
 pub fn generate(number: u64) -> Mission {
-  claim wins(result.site, result.battery, result.solution.steps)
-  claim route.cheapest(result.site) == some(result.solution)
-  claim is_battery_for(result.battery, result.solution.price)
+  claim wins(result.site, result.battery, result.par.steps)
+  claim par.find(result.site) == some(result.par)
+  claim is_battery_for(result.battery, result.par.price)
 
   // These have their own numbers, so that a change to a constant above is noticed.
-  claim result.solution.price <= 125
+  claim result.par.price <= 125
   claim is_well_placed(result.site)
   claim result.site.soil.is_dealt()
 
   var rng = random.new(number)
   loop {
     site = propose_site(edit rng) else continue
-    solution = route.cheapest(site) else continue
-    if solution.price > max_route_price { continue }
-    battery = battery_for(solution.price)
-    if not wins(site, battery, solution.steps) { panic("the route search broke a rule") }
-    return Mission { site, battery, solution }
+    found = par.find(site) else continue
+    if found.price > max_par_price { continue }
+    battery = battery_for(found.price)
+    if not wins(site, battery, found.steps) { panic("the search for par broke a rule") }
+    return Mission { site, battery, par: found }
   }
 }
 
 // The margin is what the player has to learn with.
-fn battery_for(cheapest_price: Size) -> Size { ((cheapest_price * 3).ceil_div(2) + 20).round_up(5) }
+fn battery_for(par_price: Size) -> Size { ((par_price * 3).ceil_div(2) + 20).round_up(5) }
 
 // Returns none if there isn't enough firm ground for the lander and the outcrops.
 fn propose_site(edit rng: Rng) -> Site? {

@@ -114,7 +114,7 @@ fn expect_enter_as_shown(edit player: Player) -> Bool {
     return false
   }
 
-  route = before.plan(before.choice) else panic("Enter has no route")
+  route = before.route(before.choice) else panic("Enter has no route")
   for step in route.steps[..count] {
     expect typist.press(key_for(step.direction)).contains("Drove on")
   }

@@ -15,7 +15,7 @@ test "the first PLAN has the goal on the rover, and only gamble and daring cross
   screen = player.press("1")
   expect figures(screen) == ["- -", "- -", "13 ~30", "13 ~30", "- -"]
   expect message(screen) == "13 steps: 0 measured, 0 estimated, 13 unknown."
-  expect spelled(player.app.plan(:gamble)) == "nnnnnnnnnnnee" and screen.count("••?") == 12
+  expect spelled(player.app.route(:gamble)) == "nnnnnnnnnnnee" and screen.count("••?") == 12
 
   screen = player.press(enter)
   expect message(screen) == "There's no measured step to drive."
@@ -40,7 +40,7 @@ test "a sure route frees its wheels on the way, where the others take a shortcut
 
   screen = player.press("s")
   expect screen.contains(">s sure") and screen.contains(" g gamble")
-  expect spelled(player.app.plan(:sure)) == "ennsee" and screen.count("••") == 5
+  expect spelled(player.app.route(:sure)) == "ennsee" and screen.count("••") == 5
   expect message(screen)
     == "6 steps: 6 measured, 0 estimated, 0 unknown.\nEnter stops with the wheels sunk 3."
 
@@ -59,7 +59,7 @@ test "a gamble leads on toward an outcrop, and a retry forgets the goal" {
   expect figures(screen) == ["- -", "- -", "12 ~27", "12 ~27", "2 4"]
   expect message(screen)
     == "12 steps: 3 measured, 7 estimated, 2 unknown.\nEnter stops with the wheels free."
-  expect spelled(player.app.plan(:gamble)) == "wnwnwnnnwnww"
+  expect spelled(player.app.route(:gamble)) == "wnwnwnnnwnww"
 
   screen = player.press(enter)
   expect screen.starts_with("Charge 137")
@@ -90,7 +90,7 @@ test "daring has a route where the estimates rule out every other" {
     " Enter          1     2",
   ]
   expect panel(screen)[8] == "Wheels free" and panel(screen)[10].starts_with("KNOWN")
-  expect spelled(player.app.plan(:daring)) == "wwwnnnn" + "w".repeat(11)
+  expect spelled(player.app.route(:daring)) == "wwwnnnn" + "w".repeat(11)
   expect screen.count("••") == 17
   expect message_lines(screen)[1] == "Enter stops with the wheels sunk 3."
   expect key_line(screen) == plan_key_line
@@ -107,7 +107,7 @@ test "a daring route goes around a trap once that's been measured" {
   var player = Player.at_site(38)
   expect player.press("ljlljhkkkb").starts_with("Charge 136")
   expect figures(player.press("p3d"))[..4] == ["- -", "- -", "- -", "12 ~28"]
-  expect spelled(player.app.plan(:daring)) == "eeeeeessssse"
+  expect spelled(player.app.route(:daring)) == "eeeeeessssse"
   expect message(player.press(enter))
     == "Drove 1 step, for 2 charge. Slip was 34%: soft.\n"
       + "The route goes on east, onto estimated ground."
@@ -116,7 +116,7 @@ test "a daring route goes around a trap once that's been measured" {
   expect screen.starts_with("Charge 132") and screen.contains("Wheels sunk 2")
   expect screen.contains("Slip was 62%: a trap.")
   expect figures(player.press("p"))[3..] == ["15 ~36", "- -"]
-  expect spelled(player.app.plan(:daring))?.starts_with("n") == true
+  expect spelled(player.app.route(:daring))?.starts_with("n") == true
 }
 
 test "measured ground and buried wheels stop a daring route as they do the others" {

@@ -7,16 +7,16 @@ import ./survey { Certainty, Risk, Stance, Step, Survey }
 
 part proofs/daring, proofs/planner
 
-pub data Plan { steps: List<Step> }
+pub data Route { steps: List<Step> }
 
-pub fn Plan.price(self) -> Int { @steps.sum(step => step.price) }
+pub fn Route.price(self) -> Int { @steps.sum(step => step.price) }
 
-pub fn Plan.count(self, certainty: Certainty) -> Int {
+pub fn Route.count(self, certainty: Certainty) -> Int {
   @steps.count(step => step.onto.certainty == certainty)
 }
 
 // Returns the cells that the route enters.
-pub fn Plan.cells(self) -> List<Cell> { @steps.map(step => step.to.cell) }
+pub fn Route.cells(self) -> List<Cell> { @steps.map(step => step.to.cell) }
 
 // Whether the steps are a route of this kind, which ends on the goal.
 pub spec fn is_route(map: Survey, risk: Risk, from: Stance, goal: Cell, steps: [Step]) -> Bool {
@@ -54,14 +54,14 @@ spec fn is_as_good(steps: [Step], other: [Step]) -> Bool {
 }
 
 // Returns none if there's no route that takes only this much risk.
-pub fn best(trip: Expedition, risk: Risk, goal: Cell) -> Plan? {
+pub fn best(trip: Expedition, risk: Risk, goal: Cell) -> Route? {
   spec map = Survey.new(trip)
-  claim if result is some(plan) { is_route(map, risk, map.start, goal, plan.steps) }
+  claim if result is some(route) { is_route(map, risk, map.start, goal, route.steps) }
 
   // No route is missed, and none is cheaper or should have won a tie.
   claim every other: List<Step> {
     if is_route(map, risk, map.start, goal, other) {
-      result is some(plan) and is_as_good(plan.steps, other)
+      result is some(route) and is_as_good(route.steps, other)
     }
   }
 
@@ -245,12 +245,12 @@ fn Search.best_way(self, from: Stance) -> Way? {
   found
 }
 
-fn Search.best_from(self, from: Stance) -> Plan? {
+fn Search.best_from(self, from: Stance) -> Route? {
   proved require @is_settled()
-  claim if result is some(plan) { is_route(@map, @risk, from, @goal, plan.steps) }
+  claim if result is some(route) { is_route(@map, @risk, from, @goal, route.steps) }
   claim every other: List<Step> {
     if is_route(@map, @risk, from, @goal, other) {
-      result is some(plan) and is_as_good(plan.steps, other)
+      result is some(route) and is_as_good(route.steps, other)
     }
   }
 
@@ -270,7 +270,7 @@ fn Search.best_from(self, from: Stance) -> Plan? {
     ways_win_ties(self, from, steps, other)
   }
 
-  Plan { steps }
+  Route { steps }
 }
 
 fn Search.follow(self, from: Stance) -> List<Step>? {

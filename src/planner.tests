@@ -47,7 +47,7 @@ test "buried wheels have no route, but to where they are" {
   trip = after([".TT"], [:drive(:east), :drive(:east)])
   risk = each(Risk.all)
   expect best(trip, risk, at(0, 0)) is none
-  expect best(trip, risk, at(1, 0)) == Plan { steps: [] }
+  expect best(trip, risk, at(1, 0)) == Route { steps: [] }
 }
 
 // The proof supposes that the drives return, and this makes them.
@@ -59,8 +59,8 @@ test "daring has a route to wherever a real drive leads, for no more than it cos
   trip = under_way(seed, move_count)
   var driven = trip
   for direction in drives { driven = after_move(driven, :drive(direction)) }
-  expect best(trip, :daring, driven.rover.cell) is some(plan)
-    and plan.price() <= trip.rover.charge - driven.rover.charge
+  expect best(trip, :daring, driven.rover.cell) is some(route)
+    and route.price() <= trip.rover.charge - driven.rover.charge
 }
 
 // The best route as NOTES.md gives it, by trying every drive until none finds a better way. It
@@ -107,11 +107,11 @@ test "the route is the one that a plain search finds, ties and all" (
 ) {
   trip = under_way(seed, move_count)
   for risk in Risk.all {
-    found = best(trip, risk, goal).map(plan => Trail {
-      price: plan.price(),
-      unknown: plan.count(:unknown),
-      estimated: plan.count(:estimated),
-      directions: plan.steps.map(step => Int(step.direction)),
+    found = best(trip, risk, goal).map(route => Trail {
+      price: route.price(),
+      unknown: route.count(:unknown),
+      estimated: route.count(:estimated),
+      directions: route.steps.map(step => Int(step.direction)),
     })
 
     expect found == plain_best(trip, trip.rover, risk, goal)

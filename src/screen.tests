@@ -175,12 +175,12 @@ test "an ending shows the true footing of every cell and every look" (seed: u32)
   screen = Screen.new(player.frame("ay"))
   trip = player.app.trip
   site = trip.revealed_site() else panic("it isn't over")
-  on_route = player.app.debrief?.par.map(route => route.cells(site.lander)) else []
+  par_cells = player.app.debrief?.par.map(par => par.cells(site.lander)) else []
   for cell in open_cells(trip) {
-    // The route's dot takes the place of the mark.
+    // Par's dot takes the place of the mark.
     glyphs = screen.tile(cell)
     ground = footing_of(site.slip(cell))
-    expect glyphs[2].char == if on_route.has(cell) { '•' } else { mark_of(ground, true) }
+    expect glyphs[2].char == if par_cells.has(cell) { '•' } else { mark_of(ground, true) }
     expect glyphs.all(glyph => glyph.style.background == tiles.tint(:measured(ground)))
   }
 
@@ -203,7 +203,7 @@ test "PLAN dots the chosen route and marks the goal, and leaves the rest of eith
   screen = Screen.new(player.frame("p"))
 
   open = open_cells(player.app.trip)
-  dotted = (player.app.plan(choice)?.cells() else []).filter(cell => open.has(cell))
+  dotted = (player.app.route(choice)?.cells() else []).filter(cell => open.has(cell))
   for cell in grid.all_cells() {
     (before, after) = (usual.tile(cell), screen.tile(cell))
     expect text_of(after) == if dotted.has(cell) { "••{before[2].char}" } else { text_of(before) }

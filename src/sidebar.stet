@@ -7,7 +7,7 @@ import ./app { App }
 import ./expedition { Expedition }
 import ./forecast { Forecast }
 import ./grid { Direction }
-import ./planner { Plan }
+import ./planner { Route }
 import ./rover { Move }
 import ./survey { Risk }
 import ./tiles
@@ -88,24 +88,24 @@ pub fn routes(app: App) {
     ui.label(route_line("PLAN", "STEPS", "COST"), style: faint)
     for risk in Risk.all {
       pointer = if risk == app.choice { ">" } else { " " }
-      route_row("{pointer}{risk_key(risk)} {risk}", app.plan(risk), charge)
+      route_row("{pointer}{risk_key(risk)} {risk}", app.route(risk), charge)
     }
 
-    route_row(" Enter", app.leg()?.plan, charge)
+    route_row(" Enter", app.leg()?.route, charge)
   })
 
   wheel_rows(app.trip.rover.depth)
 }
 
-fn route_row(title: Str, found: Plan?, charge: Size) {
-  plan = found else {
+fn route_row(title: Str, found: Route?, charge: Size) {
+  route = found else {
     ui.label(route_line(title, "-", "-"), style: faint)
     return
   }
 
-  tilde = if plan.count(:measured) == plan.steps.size { "" } else { "~" }
-  ui.label(route_line(title, "{plan.steps.size}", "{tilde}{plan.price()}"), style: Style {
-    dim: plan.price() > charge,
+  tilde = if route.count(:measured) == route.steps.size { "" } else { "~" }
+  ui.label(route_line(title, "{route.steps.size}", "{tilde}{route.price()}"), style: Style {
+    dim: route.price() > charge,
   })
 }
 

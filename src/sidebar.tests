@@ -113,7 +113,7 @@ test "any key makes the move that the screen offers, at the price beside it, or 
 
     is_enter = key is :enter and screen.contains("PLAN        STEPS")
     if is_enter and enter_row(screen) is some((steps, stated)) and stated <= charge {
-      route = player.app.plan(player.app.choice) else panic("Enter has no route")
+      route = player.app.route(player.app.choice) else panic("Enter has no route")
       for step in route.steps[..steps] { expected = after_move(expected, :drive(step.direction)) }
       price = stated
     }

@@ -155,25 +155,26 @@ pub fn rated(look: Look, rating: Rating, palette: ColorSupport, has_tracks: Bool
   ]
 }
 
-pub const route_mark = "•"
+pub const dot = "•"
 
-pub fn on_route(look: Look, rating: Rating, palette: ColorSupport, has_tracks: Bool) -> Tile {
-  dot: Tile = if palette is :ansi16 {
-    [Run { text: route_mark, style: mark_style(rating, palette) }]
+// Puts a dot in place of the mark.
+pub fn on_par(look: Look, rating: Rating, palette: ColorSupport, has_tracks: Bool) -> Tile {
+  last: Tile = if palette is :ansi16 {
+    [Run { text: dot, style: mark_style(rating, palette) }]
   } else {
-    badge(route_mark, :rgb(90, 235, 255), tint(rating))
+    badge(dot, :rgb(90, 235, 255), tint(rating))
   }
 
-  rated(look, rating, palette, has_tracks).first_items(1) + dot
+  rated(look, rating, palette, has_tracks).first_items(1) + last
 }
 
 // Puts dots in place of the ground's texture, and keeps its last character and its tint. The
 // camera's colors are light, so there the dots are dark, or with 16 colors they're as the texture
 // is.
-pub fn planned(ground: Tile, is_photo: Bool, palette: ColorSupport) -> Tile {
+pub fn on_route(ground: Tile, is_photo: Bool, palette: ColorSupport) -> Tile {
   on_photo = if palette is :ansi16 { ground[0].style.color } else { ink }
   color: tui.Color = if is_photo { on_photo } else { :rgb(90, 235, 255) }
-  [Run { text: route_mark.repeat(2), style: Style { ..ground[0].style, color } }, ground[1]]
+  [Run { text: dot.repeat(2), style: Style { ..ground[0].style, color } }, ground[1]]
 }
 
 fn badge(text: Str, color: tui.Color, background: tui.Color) -> Tile {

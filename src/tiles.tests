@@ -34,12 +34,12 @@ test "a mark takes one column, and is visible on its tint, even with 16 colors" 
   expect codes[0] != codes[1] and tui.display_width(mark(rating)) == 1
 }
 
-test "a planned route is visible on any ground, even with 16 colors" {
+test "a route is visible on any ground, even with 16 colors" {
   palette: colors.ColorSupport = each(:ansi16, :ansi256)
   look = Look { color: each(Color.all), ripple: :smooth, slope: :flat }
   rating = each(all_ratings())
   for (bare, is_photo) in [(photo(look, palette), true), (rated(look, rating, palette), false)] {
-    tile = planned(bare, is_photo, palette)
+    tile = on_route(bare, is_photo, palette)
     shades = [tile[0].style.color, tile[0].style.background]
     codes =
       shades.map(color => tui.format_runs([Run { text: "x", style: Style { color } }], palette))

@@ -4,22 +4,21 @@ import ./fixtures { patchwork, site_of }
 import ./mission
 
 test "the outcrops are taken in the cheapest order" {
-  expect cheapest(site_of([".3.1", "...2"]))
-    == Route { steps: [:east, :east, :east, :south], price: 8 }
+  expect find(site_of([".3.1", "...2"])) == Par { steps: [:east, :east, :east, :south], price: 8 }
 }
 
-test "a route goes around a trap, but through soft ground if that's cheaper" {
-  expect cheapest(site_of([".T123"]))?.price == 12
-  expect cheapest(site_of([".s123"])) == Route { steps: [:east, :east, :east, :east], price: 10 }
+test "par goes around a trap, but through soft ground if that's cheaper" {
+  expect find(site_of([".T123"]))?.price == 12
+  expect find(site_of([".s123"])) == Par { steps: [:east, :east, :east, :east], price: 10 }
 }
 
 test "one trap can be rushed, but a wall of two can't be crossed" {
-  expect cheapest(site_of([".T123", "T"]))?.price == 2 + 8 + 2 + 2
-  expect cheapest(site_of([".TT123", "TT", "T"])) is none
+  expect find(site_of([".T123", "T"]))?.price == 2 + 8 + 2 + 2
+  expect find(site_of([".TT123", "TT", "T"])) is none
 }
 
 // Par as NOTES.md gives it, by trying every drive until none finds a cheaper way. It calls nothing
-// in route.stet or wheels.stet.
+// in par.stet or wheels.stet.
 data Stop { cell: Cell, depth: Int, reached: [Bool; 3] }
 
 fn plain_par(site: Site) -> Int? {
@@ -51,10 +50,10 @@ fn plain_par(site: Site) -> Int? {
   costs.filter_map((stop, cost) => if stop.reached == [true; 3] { cost } else { none }).min()
 }
 
-fn expect_par(site: Site, found: Route?) {
+fn expect_par(site: Site, found: Par?) {
   expect found?.price == plain_par(site)
 
-  // The route wins on its last step, with the last unit of charge.
+  // Par wins on its last step, with the last unit of charge.
   par = found else return
   var trip = Expedition.new(site, par.price)
   for step in par.steps { expect trip.attempt(:drive(step)).effect == :rolled }
@@ -63,11 +62,11 @@ fn expect_par(site: Site, found: Route?) {
 
 test "a site's par is the cheapest way to win by driving" (number: u64) {
   start = mission.generate(number)
-  expect_par(start.site, start.solution)
+  expect_par(start.site, start.par)
 }
 
-test "so is the route over rough ground, where there may be none" (seed: u32) {
+test "so is par over rough ground, where there may be none" (seed: u32) {
   var rng = random.new(seed)
   site = patchwork(edit rng)
-  expect_par(site, cheapest(site))
+  expect_par(site, find(site))
 }

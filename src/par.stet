@@ -1,16 +1,16 @@
-// Finds the way for a driver who knows the ground.
+// Finds par, which is the cheapest way to win for a driver who knows the ground.
 import graph { Network }
 import ./grid { Cell, Direction, columns, rows }
 import ./site { Site, outcrop_count }
 import ./wheels
 
-pub data Route { steps: List<Direction>, price: Size }
+pub data Par { steps: List<Direction>, price: Size }
 
-// Returns the cells that the route enters.
-pub fn Route.cells(self, start: Cell) -> List<Cell> {
+// Returns the cells that its steps enter.
+pub fn Par.cells(self, start: Cell) -> List<Cell> {
   var cells = List<Cell>()
   for step in @steps {
-    cells.push((cells.last() else start).toward(step) else panic("a route leaves the map"))
+    cells.push((cells.last() else start).toward(step) else panic("par leaves the map"))
   }
 
   cells
@@ -60,7 +60,7 @@ fn all_drives(site: Site) -> List<Drive> {
 }
 
 // Returns the cheapest way to all of the outcrops by driving alone, or none if there's no way.
-pub fn cheapest(site: Site) -> Route? {
+pub fn find(site: Site) -> Par? {
   drives = all_drives(site)
   edges = drives.map(drive => (Int(drive.from.number()), Int(drive.to.number())))
   network = Network.from_edges(state_count, edges) else panic("a drive leads to no state")
@@ -72,5 +72,5 @@ pub fn cheapest(site: Site) -> Route? {
   )
   ways = finishes.filter_map(drive => paths.path(drive.to.number()))
   best = try ways.min_by(way => way.cost)
-  Route { steps: best.edges.map(edge => drives[edge].direction), price: best.cost }
+  Par { steps: best.edges.map(edge => drives[edge].direction), price: best.cost }
 }
