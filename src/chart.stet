@@ -1,16 +1,16 @@
 // Draws the map.
-import colors { ColorSupport }
 import extra/tui { Frame, Style }
 import ./app { App }
 import ./forecast { Rating, Sample }
 import ./grid { Cell }
+import ./palette { Palette }
 import ./slip { footing }
-import ./tiles { Tile }
+import ./tiles { Paths, Tile }
 
 // What's drawn over the ground, besides the rover, its tracks and the outcrops.
 data Overlay { evidence: List<Sample>, route: List<Cell>, par: List<Cell> }
 
-pub fn draw(edit frame: Frame, app: App, palette: ColorSupport) {
+pub fn draw(edit frame: Frame, app: App, palette: Palette) {
   overlay = Overlay { evidence: evidence(app), route: route_cells(app), par: par_cells(app) }
   cursor = cursor_cell(app)
   for cell in grid.all_cells() {
@@ -44,7 +44,7 @@ fn par_cells(app: App) -> List<Cell> {
   par.cells(app.trip.lander())
 }
 
-fn tile(app: App, cell: Cell, overlay: Overlay, palette: ColorSupport) -> Tile {
+fn tile(app: App, cell: Cell, overlay: Overlay, palette: Palette) -> Tile {
   trip = app.trip
   if overlay.evidence.find_where(sample => sample.cell == cell) is some(index) {
     return tiles.sample(index)
@@ -57,28 +57,16 @@ fn tile(app: App, cell: Cell, overlay: Overlay, palette: ColorSupport) -> Tile {
   has_tracks = trip.rover.tracks.has(cell)
   if app.layer is :truth and app.debrief is some(review) {
     rating = Rating.measured(footing(review.site.slip(cell)))
-    if overlay.par.has(cell) { return tiles.on_par(look, rating, palette, has_tracks) }
-    return tiles.rated(look, rating, palette, has_tracks)
+    return tiles.rated(look, rating, palette, Paths { has_tracks, has_par: overlay.par.has(cell) })
   }
 
-  is_photo = app.layer is :camera
-  ground = if is_photo {
-    tiles.photo(look, palette)
-  } else {
-    tiles.rated(look, forecast.rating(trip.forecast(cell)), palette, has_tracks)
-  }
-
-  if overlay.route.has(cell) { tiles.on_route(ground, is_photo, palette) } else { ground }
+  paths = Paths { has_tracks, has_route: overlay.route.has(cell) }
+  if app.layer is :camera { return tiles.photo(look, palette, paths) }
+  tiles.rated(look, forecast.rating(trip.forecast(cell)), palette, paths)
 }
 
 // Until the end, each cell is drawn the same whatever the soil is.
-pub proof fn map_hides_the_soil(
-  a: App,
-  b: App,
-  cell: Cell,
-  overlay: Overlay,
-  palette: ColorSupport,
-) {
+pub proof fn map_hides_the_soil(a: App, b: App, cell: Cell, overlay: Overlay, palette: Palette) {
   require a.trip.is_twin_of(b.trip), a.layer == b.layer, a.trip.outcome() is none
 
   claim tile(a, cell, overlay, palette) == tile(b, cell, overlay, palette)

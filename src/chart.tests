@@ -5,7 +5,7 @@ import ./reader { Screen, read_back }
 // Returns the style of each dot on the map of site 4217, as this terminal shows it after the keys.
 fn dots_after(keys: Str, support: ColorSupport) -> List<Style> {
   var player = Player.at_site(4217)
-  player.palette = support
+  player.support = support
   dots = Screen.new(read_back(player.frame(keys).runs(), support)).dots()
   expect not dots.is_empty()
   dots.map(dot => dot.style)

@@ -3,11 +3,14 @@ import colors
 import extra/tui { Run, Style }
 import ./fixtures { all_looks, all_ratings, under_way }
 import ./forecast { Rating }
+import ./palette { Palette }
 import ./player { Player, openings }
 import ./reader { read_back }
 import ./slip { Footing }
 import ./terrain { Color, Look }
-import ./tiles { Tile }
+import ./tiles { Paths, Tile }
+
+const basic = Palette.for_terminal(:ansi16)
 
 const xterm_palette = [
   0x000000, 0xcd0000, 0x00cd00, 0xcdcd00, 0x0000ee, 0xcd00cd, 0x00cdcd, 0xe5e5e5,
@@ -69,7 +72,7 @@ test "with 16 colors, the ground can be read on any screen" (seed: u32, move_cou
   trip = under_way(seed, move_count)
   for keys in openings + ["p1d", "p1dv", "v?"] {
     var player = Player.during(trip, (80, 64)), usual = Player.during(trip, (80, 64))
-    player.palette = :ansi16
+    player.support = :ansi16
     frame = player.frame(keys)
     expect frame.text() == usual.press(keys)
     expect_readable(read_back(frame.runs(), :ansi16).runs())
@@ -79,13 +82,12 @@ test "with 16 colors, the ground can be read on any screen" (seed: u32, move_cou
 test "with 16 colors, every look can be read on every tint, in every kind of tile" {
   rating = each(all_ratings())
   for look in all_looks() {
-    (photo, rated) = (tiles.photo(look, :ansi16), tiles.rated(look, rating, :ansi16))
     kinds: List<Tile> = [
-      photo,
-      rated,
-      tiles.on_route(photo, true, :ansi16),
-      tiles.on_route(rated, false, :ansi16),
-      tiles.on_par(look, rating, :ansi16, false),
+      tiles.photo(look, basic),
+      tiles.photo(look, basic, Paths { has_route: true }),
+      tiles.rated(look, rating, basic),
+      tiles.rated(look, rating, basic, Paths { has_route: true }),
+      tiles.rated(look, rating, basic, Paths { has_par: true }),
     ]
     expect_readable(read_back(kinds + kinds.map(tiles.under_cursor), :ansi16).runs())
   }
@@ -96,13 +98,13 @@ fn shown(run: Run) -> Style { read_back([[run]], :ansi16).runs()[0][0].style }
 test "with 16 colors, the five colors of ground all differ, on any tint and in the camera" {
   rating = each(all_ratings())
   looks = Color.all.map(color => Look { color, ripple: :smooth, slope: :flat })
-  expect Set.of(looks.map(look => shown(tiles.rated(look, rating, :ansi16)[0]).color)).size == 5
-  expect Set.of(looks.map(look => shown(tiles.photo(look, :ansi16)[0]).background)).size == 5
+  expect Set.of(looks.map(look => shown(tiles.rated(look, rating, basic)[0]).color)).size == 5
+  expect Set.of(looks.map(look => shown(tiles.photo(look, basic)[0]).background)).size == 5
 }
 
 test "with 16 colors, firm is green, soft is yellow, a trap is red and unknown is black" {
   (ground, color) = each((Footing.firm, tui.Color.green), (:soft, :yellow), (:trap, :red))
   (rating, tint) =
     each((Rating.measured(ground), color), (Rating.estimated(ground), color), (:unknown, :black))
-  expect all_looks().all(look => shown(tiles.rated(look, rating, :ansi16)[1]).background == tint)
+  expect all_looks().all(look => shown(tiles.rated(look, rating, basic)[1]).background == tint)
 }

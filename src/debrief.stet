@@ -1,10 +1,10 @@
 // The panel that's shown once an expedition is over, when the soil is no longer a secret.
-import colors { ColorSupport }
 import extra/term_ui as ui
 import extra/tui { Run, Style }
 import ./app { Debrief }
 import ./expedition { Expedition, Outcome }
 import ./notebook
+import ./palette { Palette }
 import ./slip { footing }
 import ./terrain { Color }
 import ./tiles
@@ -15,7 +15,7 @@ table headline(outcome: Outcome) -> (Str, tui.Color) {
   :abandoned => ("ABANDONED", :yellow)
 }
 
-pub fn draw(trip: Expedition, review: Debrief, palette: ColorSupport) {
+pub fn draw(trip: Expedition, review: Debrief, palette: Palette) {
   (title, color) = headline(review.outcome)
   ui.label(" {title}", style: Style { color, bold: true, reverse: true })
   figure("Charge used", trip.battery - trip.rover.charge)

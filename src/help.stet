@@ -1,6 +1,7 @@
 // The page that says how to play.
 import extra/term_ui as ui
-import extra/tui { Run, Style }
+import extra/tui { Style }
+import ./palette { faint }
 import ./slip { soft_from, trap_from }
 import ./wheels
 
@@ -27,7 +28,7 @@ pub fn draw() {
   topic("Enter", "In PLAN, drive the chosen route's measured start.")
   topic("i", "Inspect any cell, and see the samples behind its prediction.")
   topic("v", "Switch between the hazard map and the camera.")
-  ui.label("Press ? or Esc to go back.", style: Style { dim: true })
+  ui.label("Press ? or Esc to go back.", style: faint)
 }
 
 fn topic(title: Str, body: Str) {

@@ -25,7 +25,7 @@ test "the help gives the keys for planning, and covers no message even at 80 by 
 test "a tall window dims the map above the help, but not with 16 colors" {
   (support, is_dim): (ColorSupport, Bool) = each((:true_color, true), (:ansi16, false))
   var player = Player.at_site(4217, (80, 64))
-  player.palette = support
+  player.support = support
   screen = Screen.new(read_back(player.frame("?").runs(), support))
   expect screen.text.contains("How to play")
   for cell in grid.all_cells() {

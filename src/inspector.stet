@@ -1,18 +1,16 @@
 // The panel that explains one cell's prediction, by the samples behind it.
-import colors { ColorSupport }
 import extra/term_ui as ui
 import extra/tui { Run, Style }
 import ./expedition { Expedition }
 import ./forecast { Sample }
 import ./grid { Cell }
+import ./palette { Palette, faint }
 import ./sidebar
 import ./slip { footing }
 import ./terrain { Look }
 import ./tiles
 
-const faint = Style { dim: true }
-
-pub fn draw(trip: Expedition, cell: Cell, palette: ColorSupport) {
+pub fn draw(trip: Expedition, cell: Cell, palette: Palette) {
   look = trip.terrain().look(cell)
   prediction = trip.forecast(cell)
   ui.label("INSPECT", style: faint)
@@ -26,7 +24,7 @@ pub fn draw(trip: Expedition, cell: Cell, palette: ColorSupport) {
 
   rating = forecast.rating(prediction)
   known = prediction else {
-    ui.label(" Unknown", style: tiles.caption_style(rating, palette))
+    ui.label(" Unknown", style: palette.caption_style(rating))
     ui.label("")
     ui.text("No {look.color} sample is within one step of this ripple and slope.")
     return
@@ -35,7 +33,7 @@ pub fn draw(trip: Expedition, cell: Cell, palette: ColorSupport) {
   source = if known.is_measured { "Measured" } else { "Estimated" }
   ui.label(
     " {source} {sidebar.slip_text(known)} {footing(known.slip)}",
-    style: tiles.caption_style(rating, palette),
+    style: palette.caption_style(rating),
   )
   ui.label("")
   ui.label("FROM {known.evidence.size.with_noun("SAMPLE", "SAMPLES")}", style: faint)

@@ -1,15 +1,13 @@
 // The two lines under the map that say how to read it.
-import colors { ColorSupport }
 import extra/term_ui as ui
-import extra/tui { Run, Style }
+import extra/tui { Run }
 import ./forecast { Rating }
+import ./palette { Palette, faint }
 import ./slip { Footing }
 import ./terrain { Ripple }
 import ./tiles
 
-const faint = Style { dim: true }
-
-pub fn draw(palette: ColorSupport) {
+pub fn draw(palette: Palette) {
   var glyphs = List<Run>()
   for ripple in Ripple.all {
     glyphs.append(entry(tiles.ripple_glyph(ripple), ripple.name))
@@ -29,6 +27,6 @@ pub fn entry(glyph: Str, meaning: Str) -> List<Run> {
   [Run { text: glyph }, Run { text: " {meaning}  ", style: faint }]
 }
 
-fn swatch(rating: Rating, name: Str, palette: ColorSupport) -> Run {
-  Run { text: " {name}{tiles.mark(rating)}", style: tiles.caption_style(rating, palette) }
+fn swatch(rating: Rating, name: Str, palette: Palette) -> Run {
+  Run { text: " {name}{tiles.mark(rating)}", style: palette.caption_style(rating) }
 }

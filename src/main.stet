@@ -7,6 +7,7 @@ import screen_io { ScreenIo }
 import terminal
 import extra/term_ui as ui
 import ./app { App }
+import ./palette { Palette }
 import ./view
 
 // Drive a Mars rover whose hazard map is learned from its own wheel slip.
@@ -25,10 +26,11 @@ const time_to_stop = 5s
 // Takes over the terminal, runs the view until it ends, and then puts the terminal back.
 fn run_on_screen(edit app: App) -> ui.Ending {
   (ending, received) = terminal.full_screen(time_to_stop, screen => with ScreenIo = screen.io() {
-    palette = terminal.palette(:output)
+    support = terminal.palette(:output)
+    palette = Palette.for_terminal(support)
 
     // The game ignores the mouse, but a terminal that isn't reporting it sends the wheel as arrows.
-    options = ui.Options { uses_mouse: true, uses_alt: false, palette }
+    options = ui.Options { uses_mouse: true, uses_alt: false, palette: support }
     ui.run(edit app, options, (edit draft, edit provider) => with ui.View = edit provider {
       view.show(edit draft, palette)
     })

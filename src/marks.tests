@@ -12,7 +12,7 @@ fn map_marks(screen: Str) -> Text {
 
 test "with no colors, estimated firm and soft ground have marks of their own" {
   var player = Player.at_site(4217)
-  player.palette = :no_color
+  player.support = :no_color
   screen = on_terminal(player.frame("thtl"), :no_color)
   expect screen.contains("↑ north     2 --.") and screen.contains("↓ south     2 ~~.")
   expect screen.contains("← west      2 :: ") and screen.contains("→ east      2 ::+")
@@ -24,7 +24,7 @@ test "with no colors, estimated firm and soft ground have marks of their own" {
 
 test "with 16 colors, so does an estimated trap, but the true ground has no estimates" {
   var player = Player.at_site(6)
-  player.palette = :ansi16
+  player.support = :ansi16
   screen = on_terminal(player.frame("tk"), :ansi16)
   expect panel(screen)[1].cut_text("↑ north").1?.contains(" ~~! ") == true
   expect panel(screen)[2].cut_text("↓ south").1?.contains(" ::* ") == true

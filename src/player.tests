@@ -6,12 +6,13 @@ import ./app { App }
 import ./expedition { Expedition }
 import ./fixtures { site_of }
 import ./grid { Direction }
+import ./palette { Palette }
 import ./rover { Move }
 import ./view
 
 const usual_size = (80, 24)
 
-pub type Player { pub app: App, pub session: ui.Session, pub palette: ColorSupport = :true_color }
+pub type Player { pub app: App, pub session: ui.Session, pub support: ColorSupport = :true_color }
 
 pub fn Player.new(take app: App, size: (Int, Int) = usual_size) -> Player {
   Player { app, session: ui.Session.new(size) }
@@ -34,7 +35,7 @@ pub fn Player.on(lines: [Str], battery: Size = 100) -> Player {
 pub fn Player.frame(edit self, keys: Str = "") -> Frame {
   @session.send_keys(keys, uses_alt: false)
   @session.render((edit provider) => with ui.View = edit provider {
-    view.show(edit @app, @palette)
+    view.show(edit @app, Palette.for_terminal(@support))
   })
 }
 

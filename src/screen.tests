@@ -4,12 +4,15 @@ import ./expedition { Expedition, after_move }
 import ./fixtures { all_looks, at, patchwork, under_way, wander }
 import ./forecast { Rating, Sample }
 import ./grid { Cell }
+import ./palette { Palette }
 import ./player { Player, keys_for }
 import ./reader { Glyph, Screen, content, message_lines, panel, text_of }
 import ./slip { Footing }
 import ./survey { Risk }
 import ./terrain { Look }
 import ./tiles
+
+const true_color = Palette.for_terminal(:true_color)
 
 // What NOTES.md says that the map should predict. This calls nothing in forecast.stet.
 data Belief { slip: Int, is_measured: Bool, evidence: List<Sample> }
@@ -65,7 +68,8 @@ fn shows(glyphs: [Glyph], held: Belief?) -> Bool {
     }
   }
 
-  glyphs.last()?.char == mark and glyphs.all(glyph => glyph.style.background == tiles.tint(rating))
+  glyphs.last()?.char == mark
+    and glyphs.all(glyph => glyph.style.background == true_color.tint(rating))
 }
 
 // The rover and the outcrops cover the ground that they're on.
@@ -77,8 +81,8 @@ fn expect_hazard_map(screen: Screen, trip: Expedition) {
   for cell in open_cells(trip) {
     look = trip.terrain().look(cell)
     expect shows(screen.tile(cell), belief(trip.samples, look))
-    expect text_of(screen.tile(cell)[..2]) == tiles.photo(look, :true_color)[0].text
-    expect screen.tile(cell)[0].style.color == tiles.color_name(look.color, :true_color).style.color
+    expect text_of(screen.tile(cell)[..2]) == tiles.photo(look, true_color)[0].text
+    expect screen.tile(cell)[0].style.color == tiles.color_name(look.color, true_color).style.color
     expect screen.tile(cell)[0].style.underline == trip.rover.tracks.has(cell)
   }
 
@@ -181,7 +185,7 @@ test "an ending shows the true footing of every cell and every look" (seed: u32)
     glyphs = screen.tile(cell)
     ground = footing_of(site.slip(cell))
     expect glyphs[2].char == if par_cells.has(cell) { '•' } else { mark_of(ground, true) }
-    expect glyphs.all(glyph => glyph.style.background == tiles.tint(:measured(ground)))
+    expect glyphs.all(glyph => glyph.style.background == true_color.tint(:measured(ground)))
   }
 
   for look in all_looks() {

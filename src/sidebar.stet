@@ -1,12 +1,12 @@
 // The panel beside the map while the rover is driven, which states the price of every move, or of
 // every route.
-import colors { ColorSupport }
 import extra/term_ui as ui
 import extra/tui { Run, Style }
 import ./app { App }
 import ./expedition { Expedition }
 import ./forecast { Forecast }
 import ./grid { Direction }
+import ./palette { Palette, faint }
 import ./planner { Route }
 import ./rover { Move }
 import ./survey { Risk }
@@ -15,9 +15,7 @@ import ./wheels
 
 pub const width = 25
 
-const faint = Style { dim: true }
-
-pub fn moves(trip: Expedition, is_testing: Bool, palette: ColorSupport) {
+pub fn moves(trip: Expedition, is_testing: Bool, palette: Palette) {
   ui.label(
     if is_testing { "TEST     COST      SLIP" } else { "DRIVE    COST      SLIP" },
     style: faint,
@@ -45,7 +43,7 @@ table arrow(direction: Direction) -> Str {
   :east  => "→"
 }
 
-fn move_row(trip: Expedition, title: Str, move: Move, palette: ColorSupport) {
+fn move_row(trip: Expedition, title: Str, move: Move, palette: Palette) {
   quote = trip.quote(move) else {
     ui.label("{title.pad_end(10)}  -", style: faint)
     return

@@ -1,5 +1,4 @@
 // How the screen is laid out, and what each key does.
-import colors { ColorSupport }
 import extra/term_ui as ui
 import extra/tui { Run, Style }
 import ./app { App }
@@ -12,6 +11,7 @@ import ./inspector
 import ./legend
 import ./messages
 import ./notebook
+import ./palette { Palette, faint }
 import ./sidebar
 import ./survey { Risk }
 import ./tiles
@@ -23,7 +23,7 @@ const min_rows = 23
 const battery_cells = 16
 
 // This runs again after every key, so it changes the state only inside `ui.is_pressed`.
-pub fn show(edit app: App, palette: ColorSupport) {
+pub fn show(edit app: App, palette: Palette) {
   if ui.is_pressed(:char('q')) { ui.quit() }
   ui.with_size((columns, rows) => {
     if columns < width or rows < min_rows { ask_for_room() } else { play(edit app, rows, palette) }
@@ -41,11 +41,11 @@ fn ask_for_room() {
   })
 }
 
-fn play(edit app: App, rows: Int, palette: ColorSupport) {
+fn play(edit app: App, rows: Int, palette: Palette) {
   handle_keys(edit app)
 
-  // A tall window shows the map above the help, and with 16 colors it couldn't be read if dimmed.
-  is_dim = app.mode is :reading_help(_) and palette is not :ansi16
+  // A tall window shows the map above the help.
+  is_dim = app.mode is :reading_help(_) and palette.dims_behind_help
   ui.row(() => {
     ui.spacer()
     ui.column(width: :fixed(width), style: Style { dim: is_dim }, () => draw(app, rows, palette))
@@ -128,7 +128,7 @@ fn handle_planning(edit app: App) {
   if ui.is_pressed(:char('p')) { app.cancel() }
 }
 
-fn draw(app: App, rows: Int, palette: ColorSupport) {
+fn draw(app: App, rows: Int, palette: Palette) {
   ui.styled_text(header(app), wraps: false)
   has_spare_row = rows > min_rows
   if has_spare_row { ui.label("") }
@@ -150,7 +150,7 @@ fn draw(app: App, rows: Int, palette: ColorSupport) {
   ui.styled_text(key_line(app), wraps: false)
 }
 
-fn side_panel(app: App, palette: ColorSupport) {
+fn side_panel(app: App, palette: Palette) {
   if app.mode is :inspecting(cursor) {
     inspector.draw(app.trip, cursor, palette)
   } else if app.debrief is some(review) {
@@ -219,14 +219,14 @@ fn header(app: App) -> List<Run> {
     Run { text: "Charge " },
     Run { text: "{trip.rover.charge}".pad_start(3), style: Style { bold: true } },
     Run { text: " {"█".repeat(filled)}", style: Style { color } },
-    Run { text: "░".repeat(battery_cells - filled), style: Style { dim: true } },
+    Run { text: "░".repeat(battery_cells - filled), style: faint },
     Run { text: "  Outcrops " },
   ]
   for index, is_reached in trip.reached { runs.append(tiles.outcrop(index, is_reached)) }
 
   // The title makes way for a long number, which the player needs to come back to the site.
   title = Run { text: "   TRUST THE WHEELS", style: Style { bold: true } }
-  number = Run { text: " site {app.site_number}", style: Style { dim: true } }
+  number = Run { text: " site {app.site_number}", style: faint }
   titled = runs + [title, number]
   if titled.sum(run => tui.display_width(run.text)) <= width { titled } else { runs + [number] }
 }

@@ -1,11 +1,11 @@
 import ./app { App }
 import ./expedition { Expedition }
 import ./fixtures { at, site_of }
+import ./palette { Palette }
 import ./player { Player }
 import ./reader { style_of, top_line }
 import ./soil { Material }
 import ./terrain { Color }
-import ./tiles
 
 test "the screen starts with the charge, the rover, the ground and the outcrops" {
   var player = Player.on(["./^sT1"])
@@ -29,12 +29,13 @@ test "a move rates distant ground that resembles it, and leaves the rest unknown
 
 test "measured, estimated and unknown ground each have a tint of their own" {
   var player = Player.on(["..", "./^"])
+  palette = Palette.for_terminal(player.support)
   row = player.frame("l").runs()[3]
   tints = ["--", "-/", "-▲"].map(
     texture => row.first_where(run => run.text.starts_with(texture))?.style.background
   )
-  expect tints[0] == tiles.tint(:measured(:firm)) and tints[1] == tiles.tint(:estimated(:firm))
-  expect tints[2] == tiles.tint(:unknown)
+  expect tints[0] == palette.tint(:measured(:firm)) and tints[1] == palette.tint(:estimated(:firm))
+  expect tints[2] == palette.tint(:unknown)
   expect tints[0] != tints[1] and tints[1] != tints[2]
 }
 
