@@ -3,7 +3,7 @@
 import ./expedition { Expedition, Outcome, after_move }
 import ./forecast { Forecast }
 import ./grid { Cell, Direction }
-import ./leg { Leg, measured_start, measured_steps_come_true, stance_before, stance_of }
+import ./leg { Leg, LegRefusal, measured_start, measured_steps_come_true, stance_before, stance_of }
 import ./mission
 import ./par { Par }
 import ./planner { Route }
@@ -12,7 +12,8 @@ import ./rules
 import ./site { Site }
 import ./survey { Risk, Step, Survey }
 
-// The last thing that happened. A move comes with what the map had said before it.
+// What came of the last move that was asked for, which stands until the next. A move comes with
+// what the map had said before it.
 pub type News =
   | landed
   | moved(Report, Forecast?)
@@ -23,8 +24,15 @@ pub type News =
 // What the map shows: the predictions, the bare ground, or at the end the real slip.
 pub type Layer = hazards | camera | truth
 
-// What a direction key does. The help holds the mode that it goes back to.
-pub type Mode = driving | testing | inspecting(Cell) | planning | giving_up | reading_help(Mode)
+// What the player is doing, which decides the keys and the message. A wheel test and PLAN each hold
+// the refusal that they're showing, so it ends when they do.
+pub type Mode =
+  | driving
+  | testing(Refusal?)
+  | inspecting(Cell)
+  | planning(LegRefusal?)
+  | giving_up
+  | reading_help(Mode)  // the mode that it goes back to
 
 // What the player may know once the expedition is over.
 pub data Debrief { outcome: Outcome, site: Site, par: Par? }
@@ -33,16 +41,12 @@ pub type App {
   pub readonly site_number: u64,
   pub readonly trip: Expedition,
   pub readonly news: News = :landed,
-  // Whether the news is from before the latest wheel test began.
-  pub readonly is_old_news: Bool = false,
   pub readonly layer: Layer = :hazards,
   pub readonly mode: Mode = :driving,
   pub readonly debrief: Debrief? = none,
   // These are kept from one PLAN to the next.
   last_goal: Cell? = none,
   pub readonly choice: Risk = :gamble,
-  // Why Enter was refused, if it has been in this PLAN, with this goal and this choice.
-  pub readonly leg_refusal: Refusal? = none,
 }
   // The soil stays hidden for as long as the rover can be driven.
   claim if @debrief is not none { @trip.outcome() is not none }
@@ -86,10 +90,7 @@ pub fn App.switch_layer(edit self) {
   }
 }
 
-pub fn App.begin_test(edit self) {
-  @mode = :testing
-  @is_old_news = true
-}
+pub fn App.begin_test(edit self) { @mode = :testing(none) }
 
 pub fn App.inspect(edit self) { @mode = :inspecting(@trip.rover.cell) }
 
@@ -113,18 +114,18 @@ pub fn App.leg(self) -> Leg? {
 
 pub fn App.begin_planning(edit self) {
   @last_goal = @goal()
-  @leg_refusal = none
-  @mode = :planning
+  @mode = :planning(none)
 }
 
-pub fn App.aim_at(edit self, goal: Cell) {
-  if goal != @goal() { @leg_refusal = none }
+pub fn App.aim_at(edit self, goal: Cell) { @replan(goal, @choice) }
+
+pub fn App.choose(edit self, risk: Risk) { @replan(@goal(), risk) }
+
+// Enter's refusal was about one goal and one choice, so it ends if either changes.
+fn App.replan(edit self, goal: Cell, choice: Risk) {
+  if @mode is :planning(_) and (goal != @goal() or choice != @choice) { @mode = :planning(none) }
   @last_goal = goal
-}
-
-pub fn App.choose(edit self, risk: Risk) {
-  if risk != @choice { @leg_refusal = none }
-  @choice = risk
+  @choice = choice
 }
 
 pub fn App.show_help(edit self) { @mode = :reading_help(@mode) }
@@ -165,26 +166,27 @@ pub fn App.cancel(edit self) { @mode = :driving }
 // Whether an attempt at the move has left the keys as it should. A refusal changes nothing but the
 // message, so the next key does what it would have done. Any other move ends a wheel test.
 spec fn App.is_ready_after(self, before: App, move: Move) -> Bool {
-  if before.trip.refusal_of(move) is none { return @mode is :driving }
-  identical(self, App { ..before, news: @news, is_old_news: false })
+  reason = before.trip.refusal_of(move) else return @mode is :driving
+  mode: Mode = if before.mode is :testing(_) { :testing(reason) } else { before.mode }
+  identical(self, App { ..before, news: :refused(reason), mode })
 }
 
 pub fn App.steer(edit self, direction: Direction) {
   // A key makes one attempt, at the move that the mode stands for.
   claim @trip == match old @mode {
     :driving => after_move(old @trip, :drive(direction))
-    :testing => after_move(old @trip, :test_wheel(direction))
-    :inspecting(_) | :planning | :giving_up | :reading_help(_) => old @trip
+    :testing(_) => after_move(old @trip, :test_wheel(direction))
+    :inspecting(_) | :planning(_) | :giving_up | :reading_help(_) => old @trip
   }
 
   claim if old @mode is :driving { @is_ready_after(old self, :drive(direction)) }
-  claim if old @mode is :testing { @is_ready_after(old self, :test_wheel(direction)) }
+  claim if old @mode is :testing(_) { @is_ready_after(old self, :test_wheel(direction)) }
 
   match @mode {
     :driving => @attempt(:drive(direction))
-    :testing => @attempt(:test_wheel(direction))
+    :testing(_) => @attempt(:test_wheel(direction))
     :inspecting(cursor) => @mode = :inspecting(cursor.toward(direction) else cursor)
-    :planning => @aim_at(@goal().toward(direction) else @goal())
+    :planning(_) => @aim_at(@goal().toward(direction) else @goal())
     :giving_up | :reading_help(_) => {}
   }
 }
@@ -197,7 +199,7 @@ pub fn App.back_out(edit self) {
 }
 
 // Why Enter can't drive the leg that its row shows, or none if it can.
-spec fn refusal_of_leg(trip: Expedition, shown: Leg?) -> Refusal? {
+spec fn refusal_of_leg(trip: Expedition, shown: Leg?) -> LegRefusal? {
   if trip.outcome() is not none { return :expedition_over }
   found = shown else return :no_measured_step
   if found.route.steps.sum(step => step.price) > trip.rover.charge {
@@ -213,7 +215,8 @@ pub fn App.drive_leg(edit self) {
   spec reason = refusal_of_leg(before.trip, shown)
 
   // A refusal changes nothing but the message.
-  claim if reason is not none { identical(self, App { ..before, leg_refusal: reason }) }
+  spec mode = if before.mode is :planning(_) { Mode.planning(reason) } else { before.mode }
+  claim if reason is not none { identical(self, App { ..before, mode }) }
 
   claim if reason is none and shown is some(driven) {
     @has_driven(before.trip, driven) and @news == :drove(driven)
@@ -224,7 +227,7 @@ pub fn App.drive_leg(edit self) {
   }
 
   driven = @payable_leg() catch refusal {
-    @leg_refusal = refusal
+    if @mode is :planning(_) { @mode = :planning(refusal) }
     return
   }
 
@@ -277,9 +280,9 @@ fn App.drive(edit self, driven: Leg) {
 }
 
 fn App.payable_leg(self) -> Leg {
-  if @trip.outcome() is not none { fail Refusal.expedition_over }
-  found = @leg() else fail Refusal.no_measured_step
-  if found.route.price() > @trip.rover.charge { fail Refusal.too_little_charge }
+  if @trip.outcome() is not none { fail LegRefusal.expedition_over }
+  found = @leg() else fail LegRefusal.no_measured_step
+  if found.route.price() > @trip.rover.charge { fail LegRefusal.too_little_charge }
   found
 }
 
@@ -302,11 +305,11 @@ fn App.attempt(edit self, move: Move) {
   claim if @news is :moved(report, guess) { guess == (old @trip).forecast(report.cell) }
   claim if (old @trip).outcome() is none { (@debrief is none) == (@trip.outcome() is none) }
 
-  @is_old_news = false
   expected = if @trip.quote(move) is some(quote) { @trip.forecast(quote.cell) } else { none }
   reached_before = @trip.reached
   report = @trip.attempt(move) catch refusal {
     @news = :refused(refusal)
+    if @mode is :testing(_) { @mode = :testing(refusal) }
     return
   }
 

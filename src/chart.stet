@@ -24,8 +24,8 @@ pub fn draw(edit frame: Frame, app: App, palette: Palette) {
 fn cursor_cell(app: App) -> Cell? {
   match app.mode {
     :inspecting(cell) => cell
-    :planning => app.goal()
-    :driving | :testing | :giving_up | :reading_help(_) => none
+    :planning(_) => app.goal()
+    :driving | :testing(_) | :giving_up | :reading_help(_) => none
   }
 }
 
@@ -35,7 +35,7 @@ fn evidence(app: App) -> List<Sample> {
 }
 
 fn route_cells(app: App) -> List<Cell> {
-  if app.mode is not :planning { return [] }
+  if app.mode is not :planning(_) { return [] }
   app.route(app.choice)?.cells() else []
 }
 

@@ -11,6 +11,9 @@ pub type Stop = outcrop | goal | unmeasured(Step)
 
 pub data Leg { route: Route, stop: Stop }
 
+// Why Enter can't drive a leg.
+pub type LegRefusal = no_measured_step | too_little_charge | expedition_over
+
 pub spec fn is_unreached(trip: Expedition, cell: Cell) -> Bool {
   any i in 0..outcrop_count { trip.outcrops()[i] == cell and not trip.reached[i] }
 }

@@ -1,8 +1,8 @@
 // Puts what happened into words.
-import ./app { App }
+import ./app { App, News }
 import ./expedition { Outcome }
 import ./forecast { Forecast }
-import ./leg { Leg, Stop }
+import ./leg { Leg, LegRefusal, Stop }
 import ./planner { Route }
 import ./rover { Refusal, Report }
 import ./slip { Footing, Slip, footing }
@@ -11,23 +11,26 @@ import ./survey { Certainty, Step }
 // The room for a line on the screen.
 const line_width = 80
 
-pub fn latest(app: App) -> Text {
-  if app.mode is :testing {
-    if app.news is :refused(refusal) and not app.is_old_news {
-      return "{of_refusal(refusal)}\nTest which way?"
+// Each mode has its own message. It covers the news, which shows again when the mode ends.
+pub fn current(app: App) -> Text {
+  match app.mode {
+    :testing(none) =>
+      "Test which way? One wheel measures the ground, though a trap will pull it in a little."
+    :testing(some(refusal)) => "{of_refusal(refusal)}\nTest which way?"
+    :planning(none) => of_chosen_route(app)
+    :planning(some(refusal)) => of_leg_refusal(refusal)
+    :inspecting(_) =>
+      "Looking is free. Letters mark where the samples behind a prediction were taken."
+    :giving_up => "Give up, and see what the ground really was?"
+    :driving | :reading_help(_) => match app.debrief {
+      none => of_news(app.news)
+      some(review) => last_words(app, review.outcome)
     }
-
-    return "Test which way? One wheel measures the ground, though a trap will pull it in a little."
   }
+}
 
-  if app.mode is :inspecting(_) {
-    return "Looking is free. Letters mark where the samples behind a prediction were taken."
-  }
-
-  if app.mode is :planning { return of_plan(app) }
-  if app.mode is :giving_up { return "Give up, and see what the ground really was?" }
-  if app.debrief is some(review) { return last_words(app, review.outcome) }
-  match app.news {
+fn of_news(news: News) -> Text {
+  match news {
     :landed => "Reach the three outcrops before the battery runs out.\nAll ground is unknown until the wheels touch some. Press ? for how to play."
     :moved(report, expected) => of_move(report) + hindsight(report.slip, expected)
     :reached_outcrop(report) => "{of_move(report)}\nOutcrop reached!"
@@ -36,9 +39,7 @@ pub fn latest(app: App) -> Text {
   }
 }
 
-fn of_plan(app: App) -> Text {
-  if app.leg_refusal is some(refusal) { return of_refusal(refusal) }
-
+fn of_chosen_route(app: App) -> Text {
   route = app.route(app.choice) else return of_no_route(app.way_out())
   counts = Certainty.all.map(certainty => "{route.count(certainty)} {certainty}")
   summary = "{step_count(route)}: {counts.join(", ")}."
@@ -129,7 +130,14 @@ fn hindsight(slip: Slip, expected: Forecast?) -> Text {
 table of_refusal(refusal: Refusal) -> Str {
   :off_the_map       => "That's the edge of the map."
   :no_tracks         => "There are no tracks to back out along."
-  :no_measured_step  => "There's no measured step to drive."
   :too_little_charge => "There isn't enough charge for that."
   :expedition_over   => "The expedition is over."
+}
+
+fn of_leg_refusal(refusal: LegRefusal) -> Str {
+  match refusal {
+    :no_measured_step => "There's no measured step to drive."
+    :too_little_charge => of_refusal(:too_little_charge)
+    :expedition_over => of_refusal(:expedition_over)
+  }
 }

@@ -7,7 +7,7 @@ import ./wheels { Depth }
 
 pub type Move = drive(Direction) | test_wheel(Direction) | back_out
 
-pub type Refusal = off_the_map | no_tracks | no_measured_step | too_little_charge | expedition_over
+pub type Refusal = off_the_map | no_tracks | too_little_charge | expedition_over
 
 pub type Effect = rolled | spun | tested | backed_out
 

@@ -82,7 +82,7 @@ fn handle_keys(edit app: App) {
       if ui.is_pressed(:char('p')) { app.begin_planning() }
       if ui.is_pressed(:char('a')) { app.offer_to_give_up() }
     }
-    :testing => {
+    :testing(_) => {
       handle_directions(edit app)
       if ui.is_pressed(:char('t')) { app.cancel() }
       if ui.is_pressed(:char('b')) { app.back_out() }
@@ -91,7 +91,7 @@ fn handle_keys(edit app: App) {
       handle_directions(edit app)
       if ui.is_pressed(:char('i')) { app.cancel() }
     }
-    :planning => handle_planning(edit app)
+    :planning(_) => handle_planning(edit app)
     :giving_up => {
       if ui.is_pressed(:char('y')) { app.give_up() }
       if ui.is_pressed(:char('n')) { app.cancel() }
@@ -146,7 +146,7 @@ fn draw(app: App, rows: Int, palette: Palette) {
   })
 
   legend.draw(palette)
-  ui.column(height: :fixed(2), () => ui.text(messages.latest(app)))
+  ui.column(height: :fixed(2), () => ui.text(messages.current(app)))
   ui.styled_text(key_line(app), wraps: false)
 }
 
@@ -156,10 +156,10 @@ fn side_panel(app: App, palette: Palette) {
   } else if app.debrief is some(review) {
     debrief.draw(app.trip, review, palette)
   } else {
-    if app.mode is :planning {
+    if app.mode is :planning(_) {
       sidebar.routes(app)
     } else {
-      sidebar.moves(app.trip, app.mode is :testing, palette)
+      sidebar.moves(app.trip, app.mode is :testing(_), palette)
     }
 
     notebook.draw("KNOWN", palette, look => forecast.rating(app.trip.forecast_for(look)))
@@ -185,9 +185,9 @@ fn key_line(app: App) -> List<Run> {
     ]
     :giving_up => [("y", "yes"), ("n", "no")]
     :reading_help(_) => []
-    :testing => [("←↑↓→", "test"), ("t", "cancel")]
+    :testing(_) => [("←↑↓→", "test"), ("t", "cancel")]
     :inspecting(_) => [("←↑↓→", "look"), ("i", "done"), ("v", "view")]
-    :planning => [
+    :planning(_) => [
       ("←↑↓→ 1 2 3", "goal"),
       ("s e g d", "route"),
       ("Enter", "drive"),
