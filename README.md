@@ -83,7 +83,7 @@ These are proved for any goal and any kind of route. That PLAN uses the goal tha
 Each site is played to a win on its battery before it's offered to you, and the game panics if that fails. It isn't proved that this never happens.
 
 ## What the build refuses
-The limits in package.stet keep the game from saving anything. They also keep the modules that draw the map and the panels from making a site out of its number, trying a move on a copy of the expedition, or predicting from samples of their own choosing. The exception is src/view.stet, which handles the keys as well as the layout, and so could try a move or give up on a copy. Only tests would catch that.
+The limits in package.stet keep the game from saving anything. They also keep the modules that draw the map and the panels from making a site out of its number, trying a move on a copy of the expedition, or predicting from samples of their own choosing.
 
 ## What's only tested
 - **The keys:** that each makes the move that the screen offers and no other, in the right direction, that the help goes back to what it interrupted, that a refused test says why and asks again, and that `q` quits from anywhere.

@@ -11,5 +11,8 @@ limits src/main.stet
   nobody may use src/expedition.after_move
   only src/mission may use src/soil.Soil.generate
   only src/main may use src/app.App.at_site, src/app.App.new
-  only src/view may use src/app.App.give_up, src/app.App.steer, src/app.App.back_out
-  only src/view may use src/app.App.drive_leg, src/app.App.retry, src/app.App.next_site
+  only src/keys may use src/app.App.give_up, src/app.App.steer, src/app.App.back_out
+  only src/keys may use src/app.App.drive_leg, src/app.App.retry, src/app.App.next_site
+  // Nor may the drawing get at those by handling a key on a copy.
+  only src/game may use src/keys.handle
+  only src/main may use src/game.show

@@ -7,8 +7,8 @@ import screen_io { ScreenIo }
 import terminal
 import extra/term_ui as ui
 import ./app { App }
+import ./game
 import ./palette { Palette }
-import ./view
 
 // Drive a Mars rover whose hazard map is learned from its own wheel slip.
 data Options {
@@ -23,7 +23,7 @@ const random_sites = 100_000
 // How long the program has to finish after a signal such as SIGTERM.
 const time_to_stop = 5s
 
-// Takes over the terminal, runs the view until it ends, and then puts the terminal back.
+// Takes over the terminal, runs the game until it ends, and then puts the terminal back.
 fn run_on_screen(edit app: App) -> ui.Ending {
   (ending, received) = terminal.full_screen(time_to_stop, screen => with ScreenIo = screen.io() {
     support = terminal.palette(:output)
@@ -32,7 +32,7 @@ fn run_on_screen(edit app: App) -> ui.Ending {
     // The game ignores the mouse, but a terminal that isn't reporting it sends the wheel as arrows.
     options = ui.Options { uses_mouse: true, uses_alt: false, palette: support }
     ui.run(edit app, options, (edit draft, edit provider) => with ui.View = edit provider {
-      view.show(edit draft, palette)
+      game.show(edit draft, palette)
     })
   })
 

@@ -7,9 +7,7 @@ import ./planner { Route }
 import ./rover { Refusal, Report }
 import ./slip { Footing, Slip, footing }
 import ./survey { Certainty, Step }
-
-// The room for a line on the screen.
-const line_width = 80
+import ./window
 
 // Each mode has its own message. It covers the news, which shows again when the mode ends.
 pub fn current(app: App) -> Text {
@@ -95,7 +93,7 @@ fn stranding(last_move: Str, charge: Size) -> Text {
   line = if charge == 0 { "{last_move}Out of charge." } else { "{last_move}Charge too low." }
 
   // A spin at a trap for 100 or more is one column too long, and wrapping would hide the caption.
-  if line.size > line_width { line.replace(",", "") } else { line }
+  if line.size > window.width { line.replace(",", "") } else { line }
 }
 
 table verdict(ground: Footing) -> Str {

@@ -5,10 +5,10 @@ import extra/tui { Frame }
 import ./app { App }
 import ./expedition { Expedition }
 import ./fixtures { site_of }
+import ./game
 import ./grid { Direction }
 import ./palette { Palette }
 import ./rover { Move }
-import ./view
 
 const usual_size = (80, 24)
 
@@ -35,7 +35,7 @@ pub fn Player.on(lines: [Str], battery: Size = 100) -> Player {
 pub fn Player.frame(edit self, keys: Str = "") -> Frame {
   @session.send_keys(keys, uses_alt: false)
   @session.render((edit provider) => with ui.View = edit provider {
-    view.show(edit @app, Palette.for_terminal(@support))
+    game.show(edit @app, Palette.for_terminal(@support))
   })
 }
 

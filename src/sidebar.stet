@@ -6,6 +6,7 @@ import ./app { App }
 import ./expedition { Expedition }
 import ./forecast { Forecast }
 import ./grid { Direction }
+import ./keys
 import ./palette { Palette, faint }
 import ./planner { Route }
 import ./rover { Move }
@@ -22,7 +23,7 @@ pub fn moves(trip: Expedition, is_testing: Bool, palette: Palette) {
   )
   for direction in Direction.all {
     move: Move = if is_testing { :test_wheel(direction) } else { :drive(direction) }
-    move_row(trip, "{arrow(direction)} {direction.name}", move, palette)
+    move_row(trip, "{keys.arrow_glyph(direction)} {direction.name}", move, palette)
   }
 
   if is_testing {
@@ -34,13 +35,6 @@ pub fn moves(trip: Expedition, is_testing: Bool, palette: Palette) {
   move_row(trip, "b back out", :back_out, palette)
   ui.label("")
   wheel_rows(trip.rover.depth)
-}
-
-table arrow(direction: Direction) -> Str {
-  :north => "↑"
-  :south => "↓"
-  :west  => "←"
-  :east  => "→"
 }
 
 fn move_row(trip: Expedition, title: Str, move: Move, palette: Palette) {
@@ -70,13 +64,6 @@ pub fn slip_text(prediction: Forecast?) -> Text {
   if known.is_measured { "{known.slip}%" } else { "~{known.slip}%" }
 }
 
-pub table risk_key(risk: Risk) -> Char {
-  :sure      => 's'
-  :estimated => 'e'
-  :gamble    => 'g'
-  :daring    => 'd'
-}
-
 // The lines that `moves` has above the wheels. The routes take as many, so that nothing jumps.
 const price_lines = 8
 
@@ -86,7 +73,7 @@ pub fn routes(app: App) {
     ui.label(route_line("PLAN", "STEPS", "COST"), style: faint)
     for risk in Risk.all {
       pointer = if risk == app.choice { ">" } else { " " }
-      route_row("{pointer}{risk_key(risk)} {risk}", app.route(risk), charge)
+      route_row("{pointer}{keys.risk_letter(risk)} {risk}", app.route(risk), charge)
     }
 
     route_row(" Enter", app.leg()?.route, charge)

@@ -48,7 +48,7 @@ fn number_after(screen: Str, label: Str) -> Int? {
 // Returns the label of the move's row, in the panel that offers it.
 fn row_of(move: Move) -> Text {
   match move {
-    :drive(direction) | :test_wheel(direction) => "{arrow(direction)} {direction.name}"
+    :drive(direction) | :test_wheel(direction) => "{keys.arrow_glyph(direction)} {direction.name}"
     :back_out => "b back out"
   }
 }

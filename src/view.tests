@@ -1,9 +1,7 @@
-import ./app { App }
 import ./expedition { Expedition }
 import ./fixtures { at, site_of }
 import ./palette { Palette }
 import ./player { Player }
-import ./reader { style_of, top_line }
 import ./soil { Material }
 import ./terrain { Color }
 
@@ -37,12 +35,6 @@ test "measured, estimated and unknown ground each have a tint of their own" {
   expect tints[0] == palette.tint(:measured(:firm)) and tints[1] == palette.tint(:estimated(:firm))
   expect tints[2] == palette.tint(:unknown)
   expect tints[0] != tints[1] and tints[1] != tints[2]
-}
-
-test "the arrows and h, j, k and l drive" {
-  var player = Player.on(["."])
-  _ = player.press(each("lllhjjk", "\x1b[C\x1b[C\x1b[C\x1b[D\x1b[B\x1b[B\x1b[A"))
-  expect player.app.trip.rover.cell == at(2, 1)
 }
 
 test "each move reports its slip and its price" {
@@ -94,59 +86,5 @@ test "nothing on the screen gives away ground that the rover hasn't touched" (ke
     frame = player.frame(key.name)
     if player.app.trip.samples.any(sample => sample.look.color is :tan) { break }
     expect twin.frame(key.name).runs() == frame.runs()
-  }
-}
-
-test "any keys at any size keep the game in order" (choices: List<u8>, columns: u8, rows: u8) {
-  var player = Player.on([".s1T", "T2.s", "3TT/"], 30)
-  player.session.resize(each((columns % 100, rows % 30), (80 + columns % 20, 23 + rows % 7)))
-  _ = player.frame()
-  for choice in choices.first_items(20) {
-    events = player.session.active_events()
-    player.session.send_event(events[choice % events.size])
-    _ = player.frame()
-    if player.session.has_quit() { break }
-    expect (player.app.debrief is none) == (player.app.trip.outcome() is none)
-    expect player.app.layer is not :truth or player.app.debrief is not none
-  }
-}
-
-test "q quits at once, whatever the player is doing" {
-  var player = Player.on([".TT"], 20)
-  _ = player.press(each("", "l", "t", "i", "v", "a", "?", "ay", "ayi", "ay?", "lll", "p", "p1?"))
-  expect not player.session.has_quit()
-  _ = player.press("q")
-  expect player.session.has_quit()
-}
-
-test "a long site number shows whole, and so does the next" {
-  var player = Player.at_site(1_799_366_400)
-  expect player.press().contains(" site 1799366400\n")
-  expect player.press("ayn").contains(" site 1799366401\n")
-}
-
-test "the top line shows the charge, the outcrops and the site, for a number of any length" {
-  digits = each(1..=20)
-  number = "1".repeat(digits).to_u64() else panic("a u64 has up to 20 digits")
-  var player = Player.new(App.new(number, Expedition.new(site_of([]), 210)), (each(80, 200), 24))
-  top = copy top_line(player.press()).trim()
-  expect top.starts_with("Charge 210 ") and top.contains("Outcrops [1][2][3]")
-  expect top.ends_with(" site {number}")
-  if digits <= 8 { expect top.contains("TRUST THE WHEELS") }
-}
-
-test "the charge's bar turns yellow at half full, and red at a quarter" {
-  var player = Player.at_site(4217)
-  stages: List<(Size, Int, Size, tui.Color)> = [
-    (36, 73, 9, :green),
-    (1, 71, 8, :yellow),
-    (17, 37, 5, :yellow),
-    (1, 35, 4, :red),
-  ]
-  for (test_count, charge, filled, color) in stages {
-    frame = player.frame("th".repeat(test_count))
-    expect frame.text()
-      .starts_with("Charge  {charge} {"█".repeat(filled)}{"░".repeat(16 - filled)} ")
-    expect style_of(frame, "█").color == color
   }
 }
