@@ -1,13 +1,12 @@
 // Whether the ground can be read on a terminal that has 16 colors.
 import colors
 import extra/tui { Run, Style }
-import ./fixtures { all_looks, all_ratings, under_way }
+import ./fixtures { all_looks, all_ratings, smooth_looks, under_way }
 import ./forecast { Rating }
 import ./palette { Palette }
 import ./player { Player, openings }
 import ./reader { read_back }
 import ./slip { Footing }
-import ./terrain { Color, Look }
 import ./tiles { Paths, Tile }
 
 const basic = Palette.for_terminal(:ansi16)
@@ -97,7 +96,7 @@ fn shown(run: Run) -> Style { read_back([[run]], :ansi16).runs()[0][0].style }
 
 test "with 16 colors, the five colors of ground all differ, on any tint and in the camera" {
   rating = each(all_ratings())
-  looks = Color.all.map(color => Look { color, ripple: :smooth, slope: :flat })
+  looks = smooth_looks()
   expect Set.of(looks.map(look => shown(tiles.rated(look, rating, basic)[0]).color)).size == 5
   expect Set.of(looks.map(look => shown(tiles.photo(look, basic)[0]).background)).size == 5
 }

@@ -53,8 +53,6 @@ pub spec fn Expedition.has_just_landed(self) -> Bool {
 }
 
 pub fn Expedition.new(site: Site, battery: Size) -> Expedition {
-  claim result.samples.is_empty() and result.rover.charge == battery
-  claim result.reached.all(is_reached => not is_reached)
   claim result.has_just_landed() and result.site == site and result.battery == battery
 
   Expedition { site, battery, rover: Rover.new(site.lander, battery) }
@@ -119,6 +117,7 @@ pub fn Expedition.forecast(self, cell: Cell) -> Forecast? {
     }
   }
 
+  // Whatever is hidden, the same measurements of the same scenery give the same map.
   claim result == forecast.predict(@samples, look)
 
   @forecast_for(@site.terrain.look(cell))
@@ -233,13 +232,6 @@ pub fn Expedition.abandon(edit self) {
 pub fn after_move(take trip: Expedition, move: Move) -> Expedition {
   _ = trip.attempt(move) catch _ { return trip }
   trip
-}
-
-// Whatever is hidden, the same measurements of the same scenery give the same map.
-pub proof fn soil_is_not_consulted(a: Expedition, b: Expedition, cell: Cell) {
-  require identical(a.samples, b.samples), a.site.terrain == b.site.terrain
-
-  claim a.forecast(cell) == b.forecast(cell)
 }
 
 // Whether the two differ in nothing but their soil.

@@ -60,6 +60,11 @@ pub fn all_looks() -> List<Look> {
   looks
 }
 
+// Returns one look of each color.
+pub fn smooth_looks() -> List<Look> {
+  Color.all.map(color => Look { color, ripple: :smooth, slope: :flat })
+}
+
 pub fn all_ratings() -> List<Rating> {
   var ratings: List<Rating> = [:unknown]
   for ground in Footing.all { ratings.extend([:estimated(ground), :measured(ground)]) }

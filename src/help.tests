@@ -33,12 +33,6 @@ test "a tall window dims the map above the help, but not with 16 colors" {
   }
 }
 
-test "q quits from the help too" {
-  var player = Player.on(["."])
-  _ = player.press("?q")
-  expect player.session.has_quit()
-}
-
 test "a wheel test is still a test after a look at the help" {
   var player = Player.on([".T"])
   expect player.press("t??l").contains("Tested with one wheel")

@@ -1,5 +1,5 @@
 import colors { ColorSupport }
-import ./fixtures { all_looks, all_ratings }
+import ./fixtures { all_looks, all_ratings, smooth_looks }
 import ./slip { Footing }
 
 test "no two looks have the same photo, even without color" {
@@ -8,48 +8,36 @@ test "no two looks have the same photo, even without color" {
   expect texts.size == 60 and texts.all(text => tui.display_width(text) == width)
 }
 
+// Whether the terminal shows no two of the colors alike.
+fn all_differ(shades: [tui.Color], support: ColorSupport) -> Bool {
+  codes = shades.map(color => tui.format_runs([Run { text: "x", style: Style { color } }], support))
+  Set.of(codes).size == shades.size
+}
+
 test "each rating has a tint of its own, even with 256 colors" {
   palette = Palette.for_terminal(:ansi256)
-  codes = all_ratings().map(
-    rating => tui.format_runs([Run { text: "x", style: palette.caption_style(rating) }], :ansi256)
-  )
-  expect Set.of(codes).size == 7
+  tints = all_ratings().map(rating => palette.caption_style(rating).background)
+  expect tints.size == 7 and all_differ(tints, :ansi256)
 }
 
-test "the map keeps the colors of the ground apart, and visible on any tint, even with 16 colors" {
+test "a mark takes one column" { expect tui.display_width(mark(each(all_ratings()))) == 1 }
+
+test "a tint differs from its mark and from the five colors of ground, even with 16 colors" {
   support: ColorSupport = each(:ansi16, :ansi256)
   palette = Palette.for_terminal(support)
   rating = each(all_ratings())
-  var shades: List<tui.Color> = [palette.mark_style(rating).background]
-  for color in Color.all {
-    look = Look { color, ripple: :smooth, slope: :flat }
-    shades.push(rated(look, rating, palette)[0].style.color)
-  }
-
-  codes = shades.map(color => tui.format_runs([Run { text: "x", style: Style { color } }], support))
-  expect Set.of(codes).size == 6
+  marked = palette.mark_style(rating)
+  grounds = smooth_looks().map(look => rated(look, rating, palette)[0].style.color)
+  expect all_differ([marked.color, marked.background], support)
+  expect all_differ(grounds + [marked.background], support)
 }
 
-test "a mark takes one column, and is visible on its tint, even with 16 colors" {
-  support: ColorSupport = each(:ansi16, :ansi256)
-  palette = Palette.for_terminal(support)
-  rating = each(all_ratings())
-  shades = [palette.mark_style(rating).color, palette.mark_style(rating).background]
-  codes = shades.map(color => tui.format_runs([Run { text: "x", style: Style { color } }], support))
-  expect codes[0] != codes[1] and tui.display_width(mark(rating)) == 1
-}
-
-test "a route is visible on any ground, even with 16 colors" {
-  support: ColorSupport = each(:ansi16, :ansi256)
-  palette = Palette.for_terminal(support)
-  look = Look { color: each(Color.all), ripple: :smooth, slope: :flat }
-  rating = each(all_ratings())
-  route = Paths { has_route: true }
-  for tile in [photo(look, palette, route), rated(look, rating, palette, route)] {
-    shades = [tile[0].style.color, tile[0].style.background]
-    codes =
-      shades.map(color => tui.format_runs([Run { text: "x", style: Style { color } }], support))
-    expect codes[0] != codes[1]
+// contrast.tests asks more of 16 colors.
+test "a route is visible on any ground with 256 colors" {
+  palette = Palette.for_terminal(:ansi256)
+  (look, rating, paths) = (each(smooth_looks()), each(all_ratings()), Paths { has_route: true })
+  for tile in [photo(look, palette, paths), rated(look, rating, palette, paths)] {
+    expect all_differ([tile[0].style.color, tile[0].style.background], :ansi256)
   }
 }
 

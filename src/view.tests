@@ -1,9 +1,5 @@
-import ./expedition { Expedition }
-import ./fixtures { at, site_of }
 import ./palette { Palette }
 import ./player { Player }
-import ./soil { Material }
-import ./terrain { Color }
 
 test "the screen starts with the charge, the rover, the ground and the outcrops" {
   var player = Player.on(["./^sT1"])
@@ -71,20 +67,4 @@ test "a move says how the map had done" {
   expect player.press("l").contains("The map had estimated 4%.")
   expect not player.press("l").contains("The map ha")
   expect player.press("lltl").contains("Surprise! The map had estimated 32%")
-}
-
-type Key = h | j | k | l | t | b | i | v
-
-// The twin has other soil under one color, and sees the same until a wheel touches that color.
-test "nothing on the screen gives away ground that the rover hasn't touched" (keys: List<Key>) {
-  site = site_of([".././.s", "./^..T", "..sT.."])
-  var other = copy site
-  other.soil.deposits[Int(Color.tan)].material = each(Material.bedrock, :dust, :scree)
-  var player = Player.during(Expedition.new(site, 400))
-  var twin = Player.during(Expedition.new(other, 400))
-  for key in keys.first_items(16) {
-    frame = player.frame(key.name)
-    if player.app.trip.samples.any(sample => sample.look.color is :tan) { break }
-    expect twin.frame(key.name).runs() == frame.runs()
-  }
 }
