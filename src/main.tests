@@ -6,8 +6,9 @@ import tasks
 import unix { FakeTerminal }
 import extra/tui
 import ./contrast { expect_readable }
+import ./fixtures { at }
 import ./player { openings }
-import ./reader { top_line }
+import ./reader { Screen, top_line }
 
 with Env = FakeEnv.new(),
   Log = FakeLog.new(),
@@ -172,9 +173,9 @@ test "with 16 colors, the ground can be read on the map, in PLAN, in the camera 
   Stdin.after(2s, "q")
   expect main() == 0
 
-  rows = last_frame(80, 24).runs()
-  expect rows[2][0].style.color is not :usual
-  expect_readable(rows)
+  frame = last_frame(80, 24)
+  expect Screen.new(frame).tile(at(0, 0))[0].style.color is not :usual
+  expect_readable(frame.runs())
 }
 
 test "q and Ctrl-C leave the site's number on the terminal" {

@@ -1,5 +1,7 @@
+import ./fixtures { at }
 import ./palette { Palette }
 import ./player { Player }
+import ./reader { Screen, text_of }
 
 test "the screen starts with the charge, the rover, the ground and the outcrops" {
   var player = Player.on(["./^sT1"])
@@ -24,10 +26,10 @@ test "a move rates distant ground that resembles it, and leaves the rest unknown
 test "measured, estimated and unknown ground each have a tint of their own" {
   var player = Player.on(["..", "./^"])
   palette = Palette.for_terminal(player.support)
-  row = player.frame("l").runs()[3]
-  tints = ["--", "-/", "-▲"].map(
-    texture => row.first_where(run => run.text.starts_with(texture))?.style.background
-  )
+  screen = Screen.new(player.frame("l"))
+  shown = [0, 1, 2].map(column => copy screen.tile(at(column, 1)))
+  expect shown.map(tile => text_of(tile[..2])) == ["--", "-/", "-▲"]
+  tints = shown.map(tile => tile[0].style.background)
   expect tints[0] == palette.tint(:measured(:firm)) and tints[1] == palette.tint(:estimated(:firm))
   expect tints[2] == palette.tint(:unknown)
   expect tints[0] != tints[1] and tints[1] != tints[2]
