@@ -17,7 +17,7 @@ test "one trap can be rushed, but a wall of two can't be crossed" {
   expect find(site_of([".TT123", "TT", "T"])) is none
 }
 
-// Par as NOTES.md gives it, by trying every drive until none finds a cheaper way. It calls nothing
+// Par as README.md gives it, by trying every drive until none finds a cheaper way. It calls nothing
 // in par.stet or wheels.stet.
 data Stop { cell: Cell, depth: Int, reached: [Bool; 3] }
 

@@ -63,8 +63,8 @@ test "daring has a route to wherever a real drive leads, for no more than it cos
     and route.price() <= trip.rover.charge - driven.rover.charge
 }
 
-// The best route as NOTES.md gives it, by trying every drive until none finds a better way. It
-// goes forward from `rover`, and calls nothing in planner.stet, survey.stet or wheels.stet.
+// The best route as README.md and NOTES.md give it, by trying every drive until none finds a better
+// way. It goes forward from `rover`, and calls nothing in planner.stet, survey.stet or wheels.stet.
 data Trail { price: Int, unknown: Int, estimated: Int, directions: List<Int> }
 
 Trail is Ordered

@@ -1,5 +1,6 @@
-// The rules of a move, as NOTES.md words them, for claims to use. They have their own numbers and
-// call nothing in wheels.stet or rover.stet, so that a slip there can't change them too.
+// The rules of a move, as README.md and NOTES.md word them, for claims to use. They have their own
+// numbers and call nothing in wheels.stet or rover.stet, so that a slip there can't change them
+// too.
 import ./grid { Cell, Direction }
 import ./rover { Move, Quote, Report, Rover }
 import ./site { Site }

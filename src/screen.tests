@@ -14,7 +14,7 @@ import ./tiles
 
 const true_color = Palette.for_terminal(:true_color)
 
-// What NOTES.md says that the map should predict. This calls nothing in forecast.stet.
+// What README.md and NOTES.md say that the map should predict. This calls nothing in forecast.stet.
 data Belief { slip: Int, is_measured: Bool, evidence: List<Sample> }
 
 fn belief(samples: [Sample], look: Look) -> Belief? {

@@ -70,7 +70,7 @@ fn ground_at(trip: Expedition, cell: Cell) -> Ground {
   Ground { certainty, slip: known.slip, slope }
 }
 
-// The slip that a route of this kind goes by, as NOTES.md words it.
+// The slip that a route of this kind goes by, as README.md and NOTES.md word it.
 pub spec fn Ground.assumed_slip(self, risk: Risk) -> Int {
   match @certainty {
     :measured => @slip
@@ -78,7 +78,7 @@ pub spec fn Ground.assumed_slip(self, risk: Risk) -> Int {
   }
 }
 
-// Whether a route of this kind may take the step, as NOTES.md words it.
+// Whether a route of this kind may take the step, as README.md and NOTES.md word it.
 pub spec fn Survey.is_step(self, risk: Risk, from: Stance, step: Step) -> Bool {
   onto = @ground(step.to.cell)
   is_allowed = match risk {
