@@ -14,7 +14,7 @@ pub fn draw(edit frame: Frame, app: App, palette: Palette) {
   overlay = Overlay { evidence: evidence(app), route: route_cells(app), par: par_cells(app) }
   cursor = cursor_cell(app)
   for cell in grid.all_cells() {
-    frame.put(cell.column * tiles.width, cell.row, "", Style {})
+    if cell.column == 0 { frame.put(0, cell.row, "", Style {}) }
     var shown = tile(app, cell, overlay, palette)
     if cursor == cell { shown = tiles.under_cursor(shown) }
     for run in shown { frame.append(run.text, run.style) }

@@ -4,9 +4,7 @@ import ./forecast { Rating }
 import ./palette { Palette, cyan, ink, white }
 import ./terrain { Color, Look, Ripple }
 
-// Every tile is this many columns wide.
-pub const width = 3
-
+// Every tile is three columns wide.
 pub type Tile = List<Run>
 
 pub table ripple_glyph(ripple: Ripple) -> Str {

@@ -5,7 +5,7 @@ import ./slip { Footing }
 test "no two looks have the same photo, even without color" {
   palette = Palette.for_terminal(:no_color)
   texts = Set.of(all_looks().map(look => photo(look, palette).map(run => run.text).join("")))
-  expect texts.size == 60 and texts.all(text => tui.display_width(text) == width)
+  expect texts.size == 60 and texts.all(text => tui.display_width(text) == 3)
 }
 
 // Whether the terminal shows no two of the colors alike.
